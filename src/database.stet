@@ -1,0 +1,24 @@
+// The tables.
+import server/db
+
+pub type Migrations {}
+
+// At startup the server runs any of these that it hasn't run before. To change a table, add a step
+// at the end, and never edit one that has run.
+pub Migrations is db.Schema {
+  steps = [
+    // Another app has another id, so neither starts on the other's database.
+    db.app_id("f7fd005a72796a16"),
+    db.step(
+      "create_band_plan",
+      """
+        create table band_plan (
+          id bigserial primary key,
+          origin_hz bigint not null,
+          step_hz bigint not null,
+          duplex_gap_hz bigint not null);
+        create unique index only_one_plan on band_plan ((true))
+        """,
+    ),
+  ]
+}
