@@ -1,0 +1,22 @@
+// A block is a frequency range over a set of map cells.
+import json { Json }
+import sql { Row }
+
+// Radio spectrum ends at 3,000 GHz.
+pub type Hertz = Int where 0 <= it <= 3_000_000_000_000
+
+// A cell's number on the regulator's map.
+pub type Cell = Int where 0 <= it
+pub type Cells = List<Cell> where 1 <= it.size <= 10_000, "must have 1 to 10,000 cells"
+
+pub type Link = unpaired | uplink | downlink
+pub Link is Json
+pub Link is Row
+
+pub data Block { link: Link = :unpaired, low_hz: Hertz, high_hz: Hertz, cells: Cells }
+  where low_hz < high_hz, "must have low_hz below high_hz"
+
+pub Block is Json
+pub Block is Row
+
+pub fn Block.width_hz(self) -> Int { @high_hz - @low_hz }
