@@ -1,5 +1,10 @@
-// The tables.
+// The tables, and how accounts are kept in them.
 import server/db
+import server/idempotency_sql
+import server/members_sql
+import server/session_sql
+
+pub const accounts: members_sql.Accounts = members_sql.Accounts {}
 
 pub type Migrations {}
 
@@ -20,5 +25,8 @@ pub Migrations is db.Schema {
         create unique index only_one_plan on band_plan ((true))
         """,
     ),
+    members_sql.create_table,
+    session_sql.create_table,
+    idempotency_sql.create_table,
   ]
 }

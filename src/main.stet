@@ -3,33 +3,42 @@
 
 import cores
 import settings
-import server/auth
 import server/config
 import server/db { Db }
 import server/http
+import server/members
+import server/session
+import server/session_sql
+import ./access
+import ./account_routes
 import ./database
 import ./plan_routes
 
-fn add_routes(edit router: http.Router<()>) {
+fn add_routes(edit router: http.Router<Text>) {
+  account_routes.add_routes(edit router)
   plan_routes.add_routes(edit router)
   router.health("/healthz", () => true)
 }
 
-// HOSTS lists the names that the server answers to, and DATABASE_URL names the database.
+// HOSTS lists the names that the server answers to, and DATABASE_URL names the database. The
+// first staff account comes from ADMIN_NAME and ADMIN_PASSWORD.
 fn main() {
   host = settings.host("HOST") else "127.0.0.1"
   port = settings.port("PORT") else 8080
-  http_config = http.Config { max_body: 65_536 }
+  http_config = http.Config { max_body: 65_536, staff_role: access.staff_rank }
 
   // Check the settings first, since a migration can't be undone.
   http_config.validate(host)
 
   var opened = db.open_from_settings(db.all_read_committed())
   opened.migrate<database.Migrations>()
+  with Db = opened {
+    members.add_admin_from_env("ADMIN_NAME", "ADMIN_PASSWORD", database.accounts, access.admin_rank)
+  }
 
   cores.each(config.core_count(port), _ => {
-    with Db = opened {
-      http.serve(host, port, http_config, auth.no_sign_in, http.json_errors, add_routes)
+    with Db = opened, session.Sessions = session_sql.in_db() {
+      http.serve(host, port, http_config, access.sign_in, http.json_errors, add_routes)
     }
   })
 }

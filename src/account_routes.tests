@@ -1,0 +1,28 @@
+import server/scenarios
+import ./scenes { signed_in, password_of, try_login, with_server }
+
+with scenarios
+
+test "a login needs the password, and lasts until a logout" {
+  with_server(() => {
+    expect try_login("admin", "a wrong password").status() == 401
+    admin = signed_in("admin")
+    expect admin.post("/logout", "").status() == 204
+    expect admin.post("/logout", "").status() == 401
+  })
+}
+
+fn password_change(current: Str) -> Text {
+  json.object().put("password", current).put("new_password", "a better password").finish()
+}
+
+test "a new password ends the old one and its sessions" {
+  with_server(() => {
+    admin = signed_in("admin")
+    expect admin.put("/password", password_change("a wrong password")).status() == 403
+    expect admin.put("/password", password_change(password_of("admin"))).status() == 200
+    expect admin.post("/logout", "").status() == 401
+    expect try_login("admin", password_of("admin")).status() == 401
+    expect try_login("admin", "a better password").status() == 200
+  })
+}
