@@ -13,10 +13,12 @@ import ./access
 import ./account_routes
 import ./database
 import ./plan_routes
+import ./staff_routes
 
 fn add_routes(edit router: http.Router<Text>) {
   account_routes.add_routes(edit router)
   plan_routes.add_routes(edit router)
+  staff_routes.add_routes(edit router)
   router.health("/healthz", () => true)
 }
 

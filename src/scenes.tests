@@ -23,3 +23,22 @@ pub fn signed_in(name: Str) -> TestClient {
 }
 
 pub const sample_plan: Str = `{"origin_hz":703,"step_hz":5,"duplex_gap_hz":55}`
+
+pub fn add_account(staff: TestClient, name: Str, operator: Str?) -> Reply {
+  login = json.object().put("name", name).put("password", password_of(name))
+  body = if operator is some(code) {
+    login.put("operator", code)
+  } else {
+    login.put("is_staff", true)
+  }
+
+  staff.post("/accounts", body.finish())
+}
+
+// Adds an operator, and returns one of its people, who has the same name.
+pub fn add_operator(staff: TestClient, code: Str) -> TestClient {
+  body = json.object().put("id", code).put("name", "{code} Ltd").finish()
+  expect staff.post("/operators", body).status() == 201
+  expect add_account(staff, code, code).status() == 201
+  signed_in(code)
+}

@@ -1,0 +1,92 @@
+// Staff add operators, and the accounts of operators' people and of other staff.
+import error
+import json { Json }
+import sql { Row }
+import server/db { Page, Tx }
+import server/http { Created, Response, Staff }
+import server/members
+import server/owned
+import server/row_ids { Id }
+import server/verbs { Verbs }
+import ./access { Account, Operators }
+import ./database { accounts }
+
+pub fn add_routes(edit router: http.Router<Text>) {
+  router.read("GET /operators", list_operators)
+  router.change("POST /operators", add_operator)
+  router.read("GET /accounts", list_accounts)
+  router.change("POST /accounts/:id/disable", disable_account)
+  router.with(
+    members.slow,
+    group => group.change_after("POST /accounts", hash_password, add_account),
+  )
+}
+
+type Paging = owned.Wanted<100>
+
+// ## Operators
+
+const code_characters = ascii_set("abcdefghijklmnopqrstuvwxyz0123456789-")
+
+type Code = Text
+  where 1 <= it.size <= 40 and it.bytes.all(byte => code_characters.has(byte)),
+    "must be 1 to 40 lower-case letters, digits or hyphens"
+
+type Name = Text where 1 <= it.char_count() <= 200
+
+data NewOperator is Json { id: Code, name: Name }
+data Listed is Json, Row { id: Id<Operators>, name: Text }
+
+fn list_operators(staff: Staff<Text>, paging: Paging) -> Page<Listed> {
+  db.page<Listed>(access.operators_for_staff(staff), "id", paging.page())
+}
+
+fn add_operator(staff: Staff<Text>, edit tx: Tx, new: NewOperator) -> Created<Listed> {
+  added = tx.execute_one<Listed>("""
+    insert into {access.operators_for_staff(staff)} (id, name) values ({new.id}, {new.name})
+    on conflict (id) do nothing returning *
+    """)
+  Created(added else fail error.conflict("Another operator has that id.", code: "taken"))
+}
+
+// ## Accounts
+
+fn list_accounts(staff: Staff<Text>, paging: Paging) -> Page<Account> {
+  db.page<Account>(access.accounts_for_staff(staff), "name, id", paging.page())
+}
+
+// Staff have to be asked for by name, so that a forgotten `operator` can't make one.
+data NewAccount is Json {
+  name: Text,
+  password: Text,
+  operator: Code? = none,
+  is_staff: Bool = false,
+} where is_staff == (operator is none), "must have either an operator or is_staff"
+
+data HashedAccount { name: Text, password: members.PasswordHash, operator: Code? }
+
+fn hash_password(_: Staff<Text>, take _key: http.CallKey, new: NewAccount) -> HashedAccount {
+  password = members.hash_password(new.password, accounts)
+  HashedAccount { name: new.name, password, operator: new.operator }
+}
+
+fn add_account(staff: Staff<Text>, edit tx: Tx, new: HashedAccount) -> Response {
+  member = members.add_account(edit tx, new.name, new.password, accounts)
+  if new.operator is some(code) {
+    found = tx.find<Listed>(access.operators_for_staff(staff), Id<Operators>(code))
+    _ = error.check_field("operator", found, "must be the id of an operator")
+    tx.execute("""
+      insert into {access.seats_for_staff(staff)} (tenant, who, role)
+      values ({code}, {member.id}, {access.filer_role})
+      """)
+  } else {
+    members.set_role(edit tx, member.id, access.staff_rank, members.as_staff(staff), accounts)
+  }
+
+  http.json(201, json.encode(Account { id: member.id, name: member.name, operator: new.operator }))
+}
+
+// For someone who has left. They're logged out, and can't log in again.
+fn disable_account(staff: Staff<Text>, edit tx: Tx, id: Str) {
+  members.disable(edit tx, id, members.as_staff(staff), accounts)
+}

@@ -1,0 +1,41 @@
+import server/scenarios
+import ./scenes { signed_in, with_server }
+
+with scenarios
+
+test "an operator's id is a code that no other has" {
+  with_server(() => {
+    admin = signed_in("admin")
+    expect admin.post("/operators", `{"id":"acme","name":"Acme"}`).status() == 201
+    expect admin.post("/operators", `{"id":"acme","name":"Other"}`).status() == 409
+    expect admin.post("/operators", `{"id":"ACME","name":"Other"}`).status() == 400
+    expect admin.get("/operators").json_at("items") == `[{"id":"acme","name":"Acme"}]`
+  })
+}
+
+test "an account is either staff or an operator's" {
+  with_server(() => {
+    admin = signed_in("admin")
+    acme = scenes.add_operator(admin, "acme")
+    expect admin.post("/accounts", `{"name":"ann","password":"a long password"}`).status() == 400
+    expect scenes.add_account(admin, "ann", "nobody").status() == 400
+    expect scenes.add_account(acme, "ann", none).status() == 403
+    expect scenes.add_account(admin, "ann", none).status() == 201
+
+    listed = signed_in("ann").get("/accounts")
+    expect listed.int_at("items.size") == 3 and listed.text_at("items.0.operator") == "acme"
+    expect acme.get("/accounts").status() == 403 and acme.get("/operators").status() == 403
+  })
+}
+
+test "a disabled account is logged out, and staff can't disable the admin" {
+  with_server(() => {
+    admin = signed_in("admin")
+    id = scenes.add_account(admin, "ann", none).text_at("id")
+    ann = signed_in("ann")
+    admin_id = ann.get("/accounts").text_at("items.0.id")
+    expect ann.post("/accounts/{admin_id}/disable", "").status() == 403
+    expect admin.post("/accounts/{id}/disable", "").status() == 204
+    expect ann.get("/accounts").status() == 401
+  })
+}
