@@ -1,12 +1,18 @@
 // Who is calling, and which rows they may reach. A statement takes each table from one of these
 // functions, so a handler can't forget whose rows it's reading.
+import error
 import json { Json }
 import sql { Row }
 import server/auth
-import server/http { Staff }
+import server/db { Tx }
+import server/db_group
+import server/http { SignedIn, Staff }
 import server/members_sql
+import server/owned
+import server/row
 import server/row_ids
-import server/tables { OfTenant }
+import server/tables { Admits, OfTenant }
+import server/verbs
 import ./database { accounts }
 import ./plan { Plan }
 
@@ -18,6 +24,22 @@ pub const admin_rank = 2
 
 pub fn sign_in(request: http.SignInRequest) -> auth.SignIn<Text> {
   members_sql.identify_caller(request, accounts)
+}
+
+// One of an operator's people. An operator's changes take turns, because admitting one locks it.
+pub check Operator { tenant: owned.Tenant }
+
+pub Operator is verbs.Caller<Text> {
+  checks = ["operator"]
+  fn admit(take by: SignedIn<Text>, _given: (), edit tx: Tx) -> Operator {
+    id = tx.one<Text>("select tenant from {Seats.rows_naming(by.owner())}")
+      else fail error.forbidden("Only an operator can do that.")
+    Operator { tenant: Seats.admit_in(edit tx, by.owner(), id).0 }
+  }
+}
+
+pub fn Operator.code(self, edit tx: Tx) -> Text {
+  row.required(tx.one<Text>("select code from {Operators.readable(@tenant)}"))
 }
 
 // ## The band plan
@@ -38,7 +60,8 @@ pub fn plans_for_staff(staff: Staff<Text>) -> sql.Writable<Plans, sql.Everyone> 
 }
 
 // ## Operators
-// Each operator is a tenant. An account that isn't staff has a seat at exactly one.
+// Each operator is a tenant. An account that isn't staff has a seat at exactly one. Clients know an
+// operator by its code, and never see its id.
 
 pub type Operators {}
 
@@ -48,8 +71,11 @@ Operators is tables.OfTenant {
 }
 
 pub Operators is row_ids.Table {
-  fn column() -> row_ids.Column { Operators.whole().ids_in("id") }
+  fn column() -> row_ids.Column { Operators.whole().ids_in("code") }
 }
+
+// The library only admits callers to a tenant whose id has this prefix, which no member's can have.
+pub fn tenant_id(code: Str) -> Text { "tenant:{code}" }
 
 pub data Seat is Row { role: Text }
 pub type Seats = tables.Seats<Seat>
@@ -69,8 +95,42 @@ pub data Account is Json, Row { id: Text, name: Text, operator: Text? }
 
 pub fn accounts_for_staff(staff: Staff<Text>) -> sql.Rows<Account> {
   """
-    select member.id, member.name, seat.tenant as operator
+    select member.id, member.name, operator.code as operator
     from {members_sql.member_names()} member
     left join {seats_for_staff(staff)} seat on seat.who = member.id
+    left join {operators_for_staff(staff)} on operator.id = seat.tenant
     """
+}
+
+// ## Licences and their blocks
+
+pub type Licences {}
+
+Licences is tables.OfTenant {
+  name = "licence"
+  tenant_column = "holder"
+}
+
+pub Licences is row_ids.Table {
+  fn column() -> row_ids.Column { Licences.whole().ids_in("id") }
+}
+
+pub type Blocks {}
+
+Blocks is tables.OfTenant {
+  name = "block"
+  tenant_column = "holder"
+}
+
+pub fn own_licences(operator: Operator) -> sql.Rows<Licences> { Licences.readable(operator.tenant) }
+
+pub fn all_licences(staff: Staff<Text>) -> sql.Rows<Licences> {
+  Licences.whole().for_staff(staff).read_only()
+}
+
+// The only way to write these tables is as a group. Under a rival's number, the group is empty.
+pub fn holding_key(operator: Operator, number: Str) -> db_group.Key {
+  db_group.owned_tables(Licences.writable(operator.tenant))
+    .with_table(Blocks.writable(operator.tenant))
+    .key(["{number}"])
 }

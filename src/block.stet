@@ -13,10 +13,18 @@ pub type Link = unpaired | uplink | downlink
 pub Link is Json
 pub Link is Row
 
-pub data Block { link: Link = :unpaired, low_hz: Hertz, high_hz: Hertz, cells: Cells }
+// `cells` is stored as JSON, because server/db_group can't save an array.
+pub data Block { link: Link = :unpaired, low_hz: Hertz, high_hz: Hertz, cells: json.AsText<Cells> }
   where low_hz < high_hz, "must have low_hz below high_hz"
 
 pub Block is Json
 pub Block is Row
 
 pub fn Block.width_hz(self) -> Int { @high_hz - @low_hz }
+
+// Returns the block with its cells in order and listed once, so that equal blocks look the same.
+pub fn Block.normalized(self) -> Block {
+  var cells = @cells.value.sorted()
+  cells.dedup()
+  Block { ..self, cells: json.AsText<Cells>(cells) }
+}

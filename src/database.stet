@@ -1,5 +1,6 @@
 // The tables, and how accounts are kept in them.
 import server/db
+import server/db_group
 import server/idempotency_sql
 import server/members_sql
 import server/owned
@@ -33,8 +34,34 @@ pub Migrations is db.Schema {
     db.step(
       "create_operator",
       """
-        create table operator (id text primary key, name text not null);
+        create table operator (id text primary key, code text not null unique, name text not null);
         alter table st_seat add foreign key (tenant) references operator
+        """,
+    ),
+    db_group.create_table,
+    // Both tables have random ids. Numbers in sequence would tell an operator how many licences its
+    // rivals have, and which of their blocks were filed together.
+    db.step(
+      "create_licence_and_block",
+      """
+        create table licence (
+          id text primary key,
+          holder text not null references operator,
+          plan_id bigint not null references band_plan,
+          status text not null,
+          expires_on date not null,
+          revision bigint not null,
+          unique (holder, id));
+        create table block (
+          id text primary key,
+          holder text not null,
+          licence_id text not null,
+          link text not null,
+          low_hz bigint not null,
+          high_hz bigint not null,
+          cells text not null,
+          foreign key (holder, licence_id) references licence (holder, id));
+        create index block_by_licence on block (holder, licence_id)
         """,
     ),
   ]

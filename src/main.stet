@@ -12,11 +12,13 @@ import server/session_sql
 import ./access
 import ./account_routes
 import ./database
+import ./licence_routes
 import ./plan_routes
 import ./staff_routes
 
 fn add_routes(edit router: http.Router<Text>) {
   account_routes.add_routes(edit router)
+  licence_routes.add_routes(edit router)
   plan_routes.add_routes(edit router)
   staff_routes.add_routes(edit router)
   router.health("/healthz", () => true)

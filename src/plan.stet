@@ -14,13 +14,14 @@ pub Plan is Json
 pub Plan is Row
 
 // Why a licence can't hold some blocks.
-pub type Refusal =
-  | no_blocks
-  | off_raster
-  | not_a_pair
-  | unequal_widths
-  | wrong_duplex_gap
-  | wider_than_gap
+pub table Refusal  | message: Literal {
+  no_blocks        | "A licence needs at least one block."
+  off_raster       | "Each block has to start and end a whole number of steps from the plan's origin."
+  not_a_pair       | "A paired licence has one uplink block, one downlink block and no others."
+  unequal_widths   | "The downlink has to be as wide as the uplink."
+  wrong_duplex_gap | "The downlink has to be exactly the plan's duplex gap above the uplink."
+  wider_than_gap   | "The uplink is wider than the duplex gap, so it would run into the downlink."
+}
 
 // Returns why one licence can't hold `blocks`, or none if it can.
 pub fn Plan.refusal(self, blocks: [Block]) -> Refusal? {

@@ -1,11 +1,11 @@
 import json
-import ./block { Link }
+import ./block { Cells, Link }
 
 // The origin isn't itself a multiple of the step, so a check that forgets it fails.
 const sample = Plan { origin_hz: 703, step_hz: 5, duplex_gap_hz: 55 }
 
 fn at(low_hz: Hertz, high_hz: Hertz, link: Link = :unpaired) -> Block {
-  Block { link, low_hz, high_hz, cells: [1] }
+  Block { link, low_hz, high_hz, cells: json.AsText<Cells>([1]) }
 }
 
 test "both edges of every block have to be on the raster" {

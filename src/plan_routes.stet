@@ -13,7 +13,13 @@ pub fn add_routes(edit router: http.Router<Text>) {
 
 fn show(_: Anyone) -> Plan { error.found(db.one<Plan>("select * from {access.plans()}")) }
 
+// The row is deleted and not updated. Each licence has a foreign key to it, so a filing that's
+// under way can't be checked against one plan and saved under another.
 fn replace_plan(staff: Staff<Text>, edit tx: Tx, new: Plan) -> Plan {
+  if tx.one<Text>("select id from {access.all_licences(staff)} limit 1") is not none {
+    fail error.conflict("Licences have been filed under the current plan.", code: "plan_in_use")
+  }
+
   plans = access.plans_for_staff(staff)
   tx.execute("delete from {plans}")
   tx.insert(plans, new)

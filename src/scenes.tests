@@ -37,8 +37,41 @@ pub fn add_account(staff: TestClient, name: Str, operator: Str?) -> Reply {
 
 // Adds an operator, and returns one of its people, who has the same name.
 pub fn add_operator(staff: TestClient, code: Str) -> TestClient {
-  body = json.object().put("id", code).put("name", "{code} Ltd").finish()
+  body = json.object().put("code", code).put("name", "{code} Ltd").finish()
   expect staff.post("/operators", body).status() == 201
   expect add_account(staff, code, code).status() == 201
   signed_in(code)
+}
+
+// A register that has the sample plan and two operators.
+pub data Register { admin: TestClient, acme: TestClient, bolt: TestClient }
+
+pub fn with_register(scene: fn(Register)) {
+  with_server(() => {
+    admin = signed_in("admin")
+    expect admin.put("/plan", sample_plan).status() == 200
+    scene(Register { admin, acme: add_operator(admin, "acme"), bolt: add_operator(admin, "bolt") })
+  })
+}
+
+// A block as a client sends it, which needn't be valid.
+pub data Sent is json.Json { link: Text = "unpaired", low_hz: Int, high_hz: Int, cells: List<Int> }
+
+pub fn span(low_hz: Int, high_hz: Int, take cells: List<Int> = [1]) -> Sent {
+  Sent { low_hz, high_hz, cells }
+}
+
+// A pair that's 10 wide, with its edges at `uplink_hz` and `downlink_hz`.
+pub fn pair(uplink_hz: Int, downlink_hz: Int) -> List<Sent> {
+  [
+    Sent { ..span(uplink_hz, uplink_hz + 10), link: "uplink" },
+    Sent { ..span(downlink_hz, downlink_hz + 10), link: "downlink" },
+  ]
+}
+
+pub fn file(client: TestClient, blocks: [Sent], expires_on: Str = "2040-01-01") -> Reply {
+  client.post(
+    "/licences",
+    json.object().put("expires_on", expires_on).put("blocks", blocks).finish(),
+  )
 }

@@ -34,19 +34,20 @@ type Code = Text
 
 type Name = Text where 1 <= it.char_count() <= 200
 
-data NewOperator is Json { id: Code, name: Name }
-data Listed is Json, Row { id: Id<Operators>, name: Text }
+data NewOperator is Json { code: Code, name: Name }
+data Listed is Json, Row { code: Id<Operators>, name: Text }
 
 fn list_operators(staff: Staff<Text>, paging: Paging) -> Page<Listed> {
-  db.page<Listed>(access.operators_for_staff(staff), "id", paging.page())
+  db.page<Listed>(access.operators_for_staff(staff), "code", paging.page())
 }
 
 fn add_operator(staff: Staff<Text>, edit tx: Tx, new: NewOperator) -> Created<Listed> {
   added = tx.execute_one<Listed>("""
-    insert into {access.operators_for_staff(staff)} (id, name) values ({new.id}, {new.name})
-    on conflict (id) do nothing returning *
+    insert into {access.operators_for_staff(staff)} (id, code, name)
+    values ({access.tenant_id(new.code)}, {new.code}, {new.name})
+    on conflict do nothing returning *
     """)
-  Created(added else fail error.conflict("Another operator has that id.", code: "taken"))
+  Created(added else fail error.conflict("Another operator has that code.", code: "taken"))
 }
 
 // ## Accounts
@@ -73,11 +74,11 @@ fn hash_password(_: Staff<Text>, take _key: http.CallKey, new: NewAccount) -> Ha
 fn add_account(staff: Staff<Text>, edit tx: Tx, new: HashedAccount) -> Response {
   member = members.add_account(edit tx, new.name, new.password, accounts)
   if new.operator is some(code) {
-    found = tx.find<Listed>(access.operators_for_staff(staff), Id<Operators>(code))
-    _ = error.check_field("operator", found, "must be the id of an operator")
+    found = tx.one<Text>("select id from {access.operators_for_staff(staff)} where code = {code}")
+    tenant = error.check_field("operator", found, "must be an operator's code")
     tx.execute("""
       insert into {access.seats_for_staff(staff)} (tenant, who, role)
-      values ({code}, {member.id}, {access.filer_role})
+      values ({tenant}, {member.id}, {access.filer_role})
       """)
   } else {
     members.set_role(edit tx, member.id, access.staff_rank, members.as_staff(staff), accounts)

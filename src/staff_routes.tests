@@ -3,13 +3,13 @@ import ./scenes { signed_in, with_server }
 
 with scenarios
 
-test "an operator's id is a code that no other has" {
+test "no two operators have the same code" {
   with_server(() => {
     admin = signed_in("admin")
-    expect admin.post("/operators", `{"id":"acme","name":"Acme"}`).status() == 201
-    expect admin.post("/operators", `{"id":"acme","name":"Other"}`).status() == 409
-    expect admin.post("/operators", `{"id":"ACME","name":"Other"}`).status() == 400
-    expect admin.get("/operators").json_at("items") == `[{"id":"acme","name":"Acme"}]`
+    expect admin.post("/operators", `{"code":"acme","name":"Acme"}`).status() == 201
+    expect admin.post("/operators", `{"code":"acme","name":"Other"}`).status() == 409
+    expect admin.post("/operators", `{"code":"ACME","name":"Other"}`).status() == 400
+    expect admin.get("/operators").json_at("items") == `[{"code":"acme","name":"Acme"}]`
   })
 }
 

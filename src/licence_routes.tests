@@ -1,0 +1,74 @@
+import sql
+import tasks
+import server/scenarios { Reply, anonymous }
+import server/test_db
+import ./scenes { pair, signed_in, span, with_register, with_server }
+
+with scenarios
+
+fn is_refused(reply: Reply, status: Int, code: Str) -> Bool {
+  reply.status() == status and reply.text_at("code") == code
+}
+
+fn count_rows(select: Sql) -> Int { test_db.rows(select).size }
+
+test "an operator files a licence, and nobody else can" {
+  with_register(people => {
+    filed = scenes.file(people.acme, [span(713, 718), span(703, 708, [9, 2, 9])])
+    expect filed.status() == 201 and filed.text_at("holder") == "acme"
+    expect filed.text_at("status") == "active" and filed.text_at("expires_on") == "2040-01-01"
+    expect filed.json_at("blocks.0")
+      == `{"link":"unpaired","low_hz":703,"high_hz":708,"cells":[2,9]}`
+    expect scenes.file(people.bolt, pair(703, 758)).int_at("blocks.size") == 2
+
+    expect scenes.file(people.admin, [span(703, 708)]).status() == 403
+    expect scenes.file(anonymous(), [span(703, 708)]).status() == 401
+  })
+}
+
+test "a filing that breaks the plan is refused, and nothing of it is saved" {
+  with_register(people => {
+    expect is_refused(scenes.file(people.acme, []), 422, "no_blocks")
+    expect is_refused(scenes.file(people.acme, [span(703, 708), span(713, 719)]), 422, "off_raster")
+    expect is_refused(scenes.file(people.acme, pair(703, 763)), 422, "wrong_duplex_gap")
+    expect is_refused(scenes.file(people.acme, pair(703, 758)[..1]), 422, "not_a_pair")
+    for malformed in [span(708, 708), span(708, 703), span(-2, 703), span(703, 708, [])] {
+      expect scenes.file(people.acme, [malformed]).status() == 400
+    }
+
+    expect scenes.file(people.acme, [span(703, 708)], "0000-01-01").status() == 400
+    expect count_rows("select id from licence union all select id from block") == 0
+  })
+}
+
+test "a filing needs a plan, which then can't change" {
+  with_server(() => {
+    admin = signed_in("admin")
+    acme = scenes.add_operator(admin, "acme")
+    expect is_refused(scenes.file(acme, [span(703, 708)]), 409, "no_plan")
+    expect admin.put("/plan", scenes.sample_plan).status() == 200
+    expect scenes.file(acme, [span(703, 708)]).status() == 201
+    expect is_refused(admin.put("/plan", scenes.sample_plan), 409, "plan_in_use")
+  })
+}
+
+test "if a filing races a plan that would refuse it, only one is saved" {
+  with_register(people => {
+    statuses = simulate(only: [], () => tasks.map_index(2, i => if i == 0 {
+      scenes.file(people.acme, [span(703, 708)]).status()
+    } else {
+      people.admin.put("/plan", `{"origin_hz":0,"step_hz":10,"duplex_gap_hz":50}`).status()
+    }))
+
+    expect statuses == [201, 409] or statuses == [409, 200] or statuses == [422, 200]
+  })
+}
+
+test "a retry doesn't file twice, even if a reply is lost" {
+  with_register(people => {
+    acme = people.acme.with_header("idempotency-key", "k")
+    _ = simulate(only: [:lost_reply], () => scenes.file(acme, pair(703, 758)))
+    expect scenes.file(acme, pair(703, 758)).status() == 201
+    expect count_rows("select id from licence") == 1 and count_rows("select id from block") == 2
+  })
+}

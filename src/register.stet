@@ -1,0 +1,44 @@
+// Every change to a licence or a block is saved here, so the claims below cover every route.
+import error
+import server/db { Tx }
+import server/db_group
+import ./access { StoredPlan }
+import ./holding { Holding }
+import ./plan
+import ./plan { Plan }
+
+pub type Change = pure fn(edit Holding, StoredPlan) fails error.Error
+
+// Locks a holding, calls `change` on it, and returns it as it's then stored.
+pub fn update(edit tx: Tx, key: db_group.Key, change: Change) -> Holding {
+  current = tx.one<StoredPlan>("select * from {access.plans()}")
+    else fail error.conflict("Staff haven't set the band plan yet.", code: "no_plan")
+  (_, saved) = db_group.update(
+    edit tx,
+    key,
+    Holding {},
+    tables,
+    held => held.is_valid(current.plan),
+    held => keep_rules(edit held, current, change),
+  )
+  saved
+}
+
+fn tables(edit held: Holding, edit group: db_group.Tables) {
+  group.row("licence (holder, id)", edit held.licence)
+  group.rows_by_text("block (holder, licence_id, id)", edit held.blocks)
+}
+
+fn keep_rules(edit held: Holding, current: StoredPlan, change: Change) {
+  claim if succeeds and is_lawful(old held, current.plan) { is_lawful(held, current.plan) }
+
+  change(edit held, current)
+}
+
+spec fn is_lawful(held: Holding, band_plan: Plan) -> Bool {
+  if held.licence is none {
+    held.blocks.size == 0
+  } else {
+    plan.allows(band_plan, held.blocks.values())
+  }
+}
