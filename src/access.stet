@@ -6,14 +6,14 @@ import sql { Row }
 import server/auth
 import server/db { Tx }
 import server/db_group
-import server/http { SignedIn, Staff }
+import server/http { MaybeStaff, SignedIn, Staff }
 import server/members_sql
 import server/owned
-import server/row
-import server/row_ids
+import server/row_ids { Id }
 import server/tables { Admits, OfTenant }
 import server/verbs
 import ./database { accounts }
+import ./holding { Licence }
 import ./plan { Plan }
 
 // ## Callers
@@ -32,15 +32,33 @@ pub check Operator { tenant: owned.Tenant }
 pub Operator is verbs.Caller<Text> {
   checks = ["operator"]
   fn admit(take by: SignedIn<Text>, _given: (), edit tx: Tx) -> Operator {
-    id = tx.one<Text>("select tenant from {Seats.rows_naming(by.owner())}")
-      else fail error.forbidden("Only an operator can do that.")
-    Operator { tenant: Seats.admit_in(edit tx, by.owner(), id).0 }
+    operator_of(edit tx, by)
   }
 }
 
-pub fn Operator.code(self, edit tx: Tx) -> Text {
-  row.required(tx.one<Text>("select code from {Operators.readable(@tenant)}"))
+fn operator_of(edit tx: Tx, caller: SignedIn<Text>) -> Operator {
+  id = tx.one<Text>("select tenant from {Seats.rows_naming(caller.owner())}")
+    else fail error.forbidden("Only an operator can do that.")
+  Operator { tenant: Seats.admit_in(edit tx, caller.owner(), id).0 }
 }
+
+// Anyone who may read the register.
+pub check Reader { who: Who }
+type Who = staff(Staff<Text>) | operator(Operator)
+
+pub Reader is verbs.Caller<Text> {
+  checks = ["staff or operator"]
+  fn admit(take by: MaybeStaff<Text>, _given: (), edit tx: Tx) -> Reader {
+    if by.staff is some(staff) {
+      staff_reader(staff)
+    } else {
+      operator_of(edit tx, by.caller).reader()
+    }
+  }
+}
+
+pub fn staff_reader(staff: Staff<Text>) -> Reader { Reader { who: :staff(staff) } }
+pub fn Operator.reader(self) -> Reader { Reader { who: :operator(self) } }
 
 // ## The band plan
 
@@ -122,10 +140,28 @@ Blocks is tables.OfTenant {
   tenant_column = "holder"
 }
 
-pub fn own_licences(operator: Operator) -> sql.Rows<Licences> { Licences.readable(operator.tenant) }
+pub data HeldLicence is Row { id: Id<Licences>, holder: Id<Operators>, licence: Licence }
 
-pub fn all_licences(staff: Staff<Text>) -> sql.Rows<Licences> {
-  Licences.whole().for_staff(staff).read_only()
+// The licences that the reader sees in full. For staff that's everyone's.
+pub fn licences(reader: Reader) -> sql.Rows<HeldLicence> {
+  (held, holders) = match reader.who {
+    :staff(staff) =>
+      (Licences.whole().for_staff(staff).read_only(), operators_for_staff(staff).read_only())
+    :operator(operator) => (Licences.readable(operator.tenant), Operators.readable(operator.tenant))
+  }
+
+  """
+    select licence.id, operator.code as holder, plan_id, status, expires_on, revision
+    from {held} join {holders} on operator.id = licence.holder
+    """
+}
+
+// The blocks of those licences.
+pub fn blocks(reader: Reader) -> sql.Rows<Blocks> {
+  match reader.who {
+    :staff(staff) => Blocks.whole().for_staff(staff).read_only()
+    :operator(operator) => Blocks.readable(operator.tenant)
+  }
 }
 
 // The only way to write these tables is as a group. Under a rival's number, the group is empty.

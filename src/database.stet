@@ -61,7 +61,7 @@ pub Migrations is db.Schema {
           high_hz bigint not null,
           cells text not null,
           foreign key (holder, licence_id) references licence (holder, id));
-        create index block_by_licence on block (holder, licence_id)
+        create index block_by_licence on block (licence_id)
         """,
     ),
   ]

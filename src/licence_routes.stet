@@ -1,4 +1,4 @@
-// Operators file licences.
+// Filing licences, and reading them.
 import codec
 import error
 import json { Json }
@@ -7,12 +7,13 @@ import server/http { Created }
 import server/row
 import server/row_ids { Id }
 import server/verbs { Verbs }
-import ./access { Licences, Operator, Operators }
+import ./access { HeldLicence, Licences, Operator, Operators, Reader }
 import ./block { Block }
-import ./holding { Expiry, Holding, Status }
+import ./holding { Expiry, Status }
 import ./register
 
 pub fn add_routes(edit router: http.Router<Text>) {
+  router.query("GET /licences/:number", show)
   router.with(http.Options { max_body: 2_000_000 }, group => group.change("POST /licences", file))
 }
 
@@ -29,16 +30,19 @@ data Shown is Json {
   blocks: List<Block>,
 }
 
-fn shown(number: Str, holder: Str, held: Holding) -> Shown {
-  licence = error.found(held.licence)
+// A rival's licence gets 404, as if it didn't exist.
+fn show(reader: Reader, edit tx: Tx, number: Str) -> Shown {
+  found =
+    error.found(tx.one<HeldLicence>("select * from {access.licences(reader)} where id = {number}"))
   Shown {
-    number: Id<Licences>(number),
-    holder: Id<Operators>(holder),
-    status: licence.status,
-    expires_on: licence.expires_on,
-    revision: licence.revision,
-    blocks: held.blocks.values()
-      .sorted_by(each => (each.low_hz, each.high_hz, each.cells.value[..])),
+    number: found.id,
+    holder: found.holder,
+    status: found.licence.status,
+    expires_on: found.licence.expires_on,
+    revision: found.licence.revision,
+    blocks: tx.all<Block>("""
+      select * from {access.blocks(reader)} where licence_id = {number} order by low_hz, high_hz, id
+      """),
   }
 }
 
@@ -47,7 +51,7 @@ fn random_id() -> Text { codec.hex(Random.bytes(12)) }
 data Filing is Json { expires_on: Expiry, blocks: FiledBlocks }
 
 fn file(operator: Operator, edit tx: Tx, filing: Filing) -> Created<Shown> {
-  count = row.required(tx.one<Int>("select count(*) from {access.own_licences(operator)}"))
+  count = row.required(tx.one<Int>("select count(*) from {access.licences(operator.reader())}"))
   if count >= max_licences_per_operator {
     fail error.conflict(
       "An operator can have {max_licences_per_operator} licences.",
@@ -58,9 +62,9 @@ fn file(operator: Operator, edit tx: Tx, filing: Filing) -> Created<Shown> {
   number = "L-{random_id()}"
   var blocks = Map<Text, Block>()
   for each in filing.blocks { blocks[random_id()] = each.normalized() }
-  saved = register.update(edit tx, access.holding_key(operator, number), (held, current) => {
+  register.update(edit tx, access.holding_key(operator, number), (held, current) => {
     held.file(current.plan, current.id, filing.expires_on, blocks)
   })
 
-  Created(shown(number, operator.code(edit tx), saved))
+  Created(show(operator.reader(), edit tx, number))
 }

@@ -72,3 +72,13 @@ test "a retry doesn't file twice, even if a reply is lost" {
     expect count_rows("select id from licence") == 1 and count_rows("select id from block") == 2
   })
 }
+
+test "a licence is shown to its holder and to staff, and to a rival it doesn't exist" {
+  with_register(people => {
+    filed = scenes.file(people.acme, pair(703, 758))
+    path = "/licences/{filed.text_at("number")}"
+    expect people.acme.get(path).body == filed.body and people.admin.get(path).body == filed.body
+    expect people.bolt.get(path).status() == 404
+    expect people.bolt.get(path).body == people.bolt.get("/licences/L-0").body
+  })
+}

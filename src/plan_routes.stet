@@ -16,7 +16,8 @@ fn show(_: Anyone) -> Plan { error.found(db.one<Plan>("select * from {access.pla
 // The row is deleted and not updated. Each licence has a foreign key to it, so a filing that's
 // under way can't be checked against one plan and saved under another.
 fn replace_plan(staff: Staff<Text>, edit tx: Tx, new: Plan) -> Plan {
-  if tx.one<Text>("select id from {access.all_licences(staff)} limit 1") is not none {
+  licences = access.licences(access.staff_reader(staff))
+  if tx.one<Text>("select id from {licences} limit 1") is not none {
     fail error.conflict("Licences have been filed under the current plan.", code: "plan_in_use")
   }
 

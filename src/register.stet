@@ -9,11 +9,11 @@ import ./plan { Plan }
 
 pub type Change = pure fn(edit Holding, StoredPlan) fails error.Error
 
-// Locks a holding, calls `change` on it, and returns it as it's then stored.
-pub fn update(edit tx: Tx, key: db_group.Key, change: Change) -> Holding {
+// Locks a holding, calls `change` on it, and saves the difference.
+pub fn update(edit tx: Tx, key: db_group.Key, change: Change) {
   current = tx.one<StoredPlan>("select * from {access.plans()}")
     else fail error.conflict("Staff haven't set the band plan yet.", code: "no_plan")
-  (_, saved) = db_group.update(
+  _ = db_group.update(
     edit tx,
     key,
     Holding {},
@@ -21,7 +21,6 @@ pub fn update(edit tx: Tx, key: db_group.Key, change: Change) -> Holding {
     held => held.is_valid(current.plan),
     held => keep_rules(edit held, current, change),
   )
-  saved
 }
 
 fn tables(edit held: Holding, edit group: db_group.Tables) {
