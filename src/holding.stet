@@ -40,6 +40,58 @@ pub fn Holding.file(
   @blocks = blocks
 }
 
+// Replaces all of the blocks. `revision` is the one that the caller last saw, so that one script's
+// amendment can't silently undo another's.
+pub fn Holding.amend(edit self, band_plan: Plan, revision: Int, blocks: Map<Text, Block>) {
+  claim if succeeds {
+    (old @licence) is some(before) and before.revision == revision
+  }
+
+  edit licence = @licence else fail error.not_found()
+  licence.check_active()
+  if revision != licence.revision {
+    fail error.conflict(
+      "The licence is now at revision {licence.revision}.",
+      code: "stale_revision",
+    )
+  }
+
+  amended = reuse_ids(@blocks, blocks)
+  check_blocks(band_plan, amended)
+  if plan.is_paired(amended.values()) != plan.is_paired(@blocks.values()) {
+    fail error.new(422, "An amendment can't pair or unpair a licence.", code: "pairing_changed")
+  }
+
+  licence.revision += 1
+  @blocks = amended
+}
+
+pub fn Holding.surrender(edit self) {
+  edit licence = @licence else fail error.not_found()
+  licence.check_active()
+  licence.status = :surrendered
+  licence.revision += 1
+}
+
+fn Licence.check_active(self) {
+  if @status is not :active {
+    fail error.conflict("The licence is {@status}.", code: "not_active")
+  }
+}
+
+// Returns `filed`, where each block that's already held has the id that it's held under. Ids break
+// ties in a search's order, so a block that's left alone then keeps its place among the pages.
+fn reuse_ids(held: Map<Text, Block>, filed: Map<Text, Block>) -> Map<Text, Block> {
+  var blocks = Map<Text, Block>()
+  held_ids = held.keys()
+  for new_id, each in filed {
+    old_id = held_ids.first_where(id => held[id] == each and not blocks.has(id))
+    blocks[old_id else new_id] = each
+  }
+
+  blocks
+}
+
 fn check_blocks(band_plan: Plan, blocks: Map<Text, Block>) {
   if band_plan.refusal(blocks.values()) is some(refusal) {
     fail error.new(422, "{refusal.message}", code: "{refusal}")

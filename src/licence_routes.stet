@@ -1,4 +1,4 @@
-// Filing licences, and reading them.
+// Filing, reading and changing licences.
 import codec
 import error
 import json { Json }
@@ -14,7 +14,11 @@ import ./register
 
 pub fn add_routes(edit router: http.Router<Text>) {
   router.query("GET /licences/:number", show)
-  router.with(http.Options { max_body: 2_000_000 }, group => group.change("POST /licences", file))
+  router.change("POST /licences/:number/surrender", surrender)
+  router.with(http.Options { max_body: 2_000_000 }, group => {
+    group.change("POST /licences", file)
+    group.change("PUT /licences/:number/blocks", amend)
+  })
 }
 
 const max_licences_per_operator = 100_000
@@ -48,6 +52,10 @@ fn show(reader: Reader, edit tx: Tx, number: Str) -> Shown {
 
 fn random_id() -> Text { codec.hex(Random.bytes(12)) }
 
+fn with_new_ids(filed: [Block]) -> Map<Text, Block> {
+  Map.of(filed, each => (random_id(), each.normalized()))
+}
+
 data Filing is Json { expires_on: Expiry, blocks: FiledBlocks }
 
 fn file(operator: Operator, edit tx: Tx, filing: Filing) -> Created<Shown> {
@@ -60,11 +68,26 @@ fn file(operator: Operator, edit tx: Tx, filing: Filing) -> Created<Shown> {
   }
 
   number = "L-{random_id()}"
-  var blocks = Map<Text, Block>()
-  for each in filing.blocks { blocks[random_id()] = each.normalized() }
+  blocks = with_new_ids(filing.blocks)
   register.update(edit tx, access.holding_key(operator, number), (held, current) => {
     held.file(current.plan, current.id, filing.expires_on, blocks)
   })
 
   Created(show(operator.reader(), edit tx, number))
+}
+
+data Amendment is Json { revision: Int, blocks: FiledBlocks }
+
+fn amend(operator: Operator, edit tx: Tx, number: Str, amendment: Amendment) -> Shown {
+  blocks = with_new_ids(amendment.blocks)
+  register.update(edit tx, access.holding_key(operator, number), (held, current) => {
+    held.amend(current.plan, amendment.revision, blocks)
+  })
+
+  show(operator.reader(), edit tx, number)
+}
+
+fn surrender(operator: Operator, edit tx: Tx, number: Str) -> Shown {
+  register.update(edit tx, access.holding_key(operator, number), (held, _) => held.surrender())
+  show(operator.reader(), edit tx, number)
 }

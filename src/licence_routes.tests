@@ -2,7 +2,7 @@ import sql
 import tasks
 import server/scenarios { Reply, anonymous }
 import server/test_db
-import ./scenes { pair, signed_in, span, with_register, with_server }
+import ./scenes { pair, path_of, signed_in, span, with_register, with_server }
 
 with scenarios
 
@@ -76,9 +76,64 @@ test "a retry doesn't file twice, even if a reply is lost" {
 test "a licence is shown to its holder and to staff, and to a rival it doesn't exist" {
   with_register(people => {
     filed = scenes.file(people.acme, pair(703, 758))
-    path = "/licences/{filed.text_at("number")}"
+    path = path_of(filed)
     expect people.acme.get(path).body == filed.body and people.admin.get(path).body == filed.body
     expect people.bolt.get(path).status() == 404
     expect people.bolt.get(path).body == people.bolt.get("/licences/L-0").body
+  })
+}
+
+test "a pair moves as a whole, or not at all" {
+  with_register(people => {
+    filed = scenes.file(people.acme, pair(703, 758))
+    expect is_refused(scenes.amend(people.acme, filed, pair(708, 758)), 422, "wrong_duplex_gap")
+    expect is_refused(scenes.amend(people.acme, filed, pair(704, 759)), 422, "off_raster")
+    expect is_refused(scenes.amend(people.acme, filed, []), 422, "no_blocks")
+    expect is_refused(scenes.amend(people.acme, filed, [span(703, 713)]), 422, "pairing_changed")
+    expect people.acme.get(path_of(filed)).body == filed.body
+
+    moved = scenes.amend(people.acme, filed, pair(708, 763))
+    expect moved.int_at("revision") == 2 and moved.int_at("blocks.size") == 2
+    expect moved.int_at("blocks.0.low_hz") == 708 and moved.int_at("blocks.1.low_hz") == 763
+  })
+}
+
+test "an amendment adds and removes blocks, and the rest keep their ids" {
+  with_register(people => {
+    filed = scenes.file(people.acme, [span(703, 708, [1, 2]), span(713, 718)])
+    [kept] = test_db.rows("select id from block where low_hz = 703") else panic("there's one")
+    blocks = [span(703, 708, [2, 1]), span(703, 708, [1, 2]), span(723, 728)]
+    expect scenes.amend(people.acme, filed, blocks).int_at("blocks.size") == 3
+    expect test_db.rows("select id from block where low_hz = 703").has(kept)
+    expect count_rows("select id from block where low_hz = 713") == 0
+  })
+}
+
+test "only its holder amends or surrenders a licence, and only while it's active" {
+  with_register(people => {
+    filed = scenes.file(people.acme, [span(703, 708)])
+    for (other, status) in [(people.bolt, 404), (people.admin, 403)] {
+      expect scenes.amend(other, filed, [span(713, 718)]).status() == status
+      expect other.post("{path_of(filed)}/surrender", "").status() == status
+    }
+
+    expect people.acme.get(path_of(filed)).body == filed.body
+    ended = people.acme.post("{path_of(filed)}/surrender", "")
+    expect ended.text_at("status") == "surrendered"
+    expect is_refused(scenes.amend(people.acme, ended, [span(713, 718)]), 409, "not_active")
+    expect is_refused(people.acme.post("{path_of(filed)}/surrender", ""), 409, "not_active")
+  })
+}
+
+test "of three amendments sent at once, exactly one is saved" {
+  with_register(people => {
+    filed = scenes.file(people.acme, pair(703, 758))
+    replies = simulate(only: [], () => tasks.map_index(3, i => {
+      scenes.amend(people.acme, filed, pair(708 + 5 * i, 763 + 5 * i))
+    }))
+
+    [saved] = replies.filter(reply => reply.status() == 200) else panic("not exactly one was saved")
+    expect replies.count(reply => is_refused(reply, 409, "stale_revision")) == 2
+    expect people.acme.get(path_of(filed)).body == saved.body
   })
 }

@@ -31,6 +31,14 @@ fn tables(edit held: Holding, edit group: db_group.Tables) {
 fn keep_rules(edit held: Holding, current: StoredPlan, change: Change) {
   claim if succeeds and is_lawful(old held, current.plan) { is_lawful(held, current.plan) }
 
+  // A licence is never deleted, and each change to it makes a new revision.
+  claim if succeeds and (old held).licence is some(before) {
+    held.licence is some(after) and after.revision == before.revision + 1
+  }
+
+  // A pair can't get out of the duplex rule by dropping its labels, or one of its blocks.
+  claim if succeeds and (old held).licence is not none { has_link(held) == has_link(old held) }
+
   change(edit held, current)
 }
 
@@ -40,4 +48,8 @@ spec fn is_lawful(held: Holding, band_plan: Plan) -> Bool {
   } else {
     plan.allows(band_plan, held.blocks.values())
   }
+}
+
+spec fn has_link(held: Holding) -> Bool {
+  any each in held.blocks.values() { each.link is :uplink or each.link is :downlink }
 }

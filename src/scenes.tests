@@ -75,3 +75,12 @@ pub fn file(client: TestClient, blocks: [Sent], expires_on: Str = "2040-01-01") 
     json.object().put("expires_on", expires_on).put("blocks", blocks).finish(),
   )
 }
+
+// Returns the path of the licence in a reply.
+pub fn path_of(licence: Reply) -> Text { "/licences/{licence.text_at("number")}" }
+
+// Amends the licence as it was in the reply `seen`.
+pub fn amend(client: TestClient, seen: Reply, blocks: [Sent]) -> Reply {
+  body = json.object().put("revision", seen.int_at("revision")).put("blocks", blocks)
+  client.put("{path_of(seen)}/blocks", body.finish())
+}
