@@ -166,7 +166,15 @@ pub fn blocks(reader: Reader) -> sql.Rows<Blocks> {
 
 // The only way to write these tables is as a group. Under a rival's number, the group is empty.
 pub fn holding_key(operator: Operator, number: Str) -> db_group.Key {
-  db_group.owned_tables(Licences.writable(operator.tenant))
-    .with_table(Blocks.writable(operator.tenant))
+  key_in(operator.tenant, number)
+}
+
+pub fn holding_key_for_staff(_: Staff<Text>, edit tx: Tx, number: Str) -> db_group.Key {
+  key_in(error.found(owned.owner_by_row_in(edit tx, Licences.whole(), "id", number)), number)
+}
+
+fn key_in(holder: owned.Tenant, number: Str) -> db_group.Key {
+  db_group.owned_tables(Licences.writable(holder))
+    .with_table(Blocks.writable(holder))
     .key(["{number}"])
 }

@@ -73,6 +73,19 @@ pub fn Holding.surrender(edit self) {
   licence.revision += 1
 }
 
+// What staff may set. A field that's left out stays as it is.
+pub data Ruling { status: Status? = none, expires_on: Expiry? = none }
+pub Ruling is Json { null_is_none = false }
+
+pub fn Holding.apply(edit self, ruling: Ruling) {
+  claim identical(@blocks, old @blocks)
+
+  edit licence = @licence else fail error.not_found()
+  if ruling.status is some(status) { licence.status = status }
+  if ruling.expires_on is some(expires_on) { licence.expires_on = expires_on }
+  licence.revision += 1
+}
+
 fn Licence.check_active(self) {
   if @status is not :active {
     fail error.conflict("The licence is {@status}.", code: "not_active")

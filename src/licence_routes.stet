@@ -3,17 +3,18 @@ import codec
 import error
 import json { Json }
 import server/db { Tx }
-import server/http { Created }
+import server/http { Created, Staff }
 import server/row
 import server/row_ids { Id }
 import server/verbs { Verbs }
 import ./access { HeldLicence, Licences, Operator, Operators, Reader }
 import ./block { Block }
-import ./holding { Expiry, Status }
+import ./holding { Expiry, Ruling, Status }
 import ./register
 
 pub fn add_routes(edit router: http.Router<Text>) {
   router.query("GET /licences/:number", show)
+  router.change("PATCH /licences/:number", rule_on)
   router.change("POST /licences/:number/surrender", surrender)
   router.with(http.Options { max_body: 2_000_000 }, group => {
     group.change("POST /licences", file)
@@ -90,4 +91,11 @@ fn amend(operator: Operator, edit tx: Tx, number: Str, amendment: Amendment) -> 
 fn surrender(operator: Operator, edit tx: Tx, number: Str) -> Shown {
   register.update(edit tx, access.holding_key(operator, number), (held, _) => held.surrender())
   show(operator.reader(), edit tx, number)
+}
+
+// Staff renew, end or restore a licence.
+fn rule_on(staff: Staff<Text>, edit tx: Tx, number: Str, ruling: Ruling) -> Shown {
+  key = access.holding_key_for_staff(staff, edit tx, number)
+  register.update(edit tx, key, (held, _) => held.apply(ruling))
+  show(access.staff_reader(staff), edit tx, number)
 }

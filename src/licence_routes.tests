@@ -137,3 +137,35 @@ test "of three amendments sent at once, exactly one is saved" {
     expect people.acme.get(path_of(filed)).body == saved.body
   })
 }
+
+test "staff renew, revoke and restore a licence, and its holder can't" {
+  with_register(people => {
+    path = path_of(scenes.file(people.acme, [span(703, 708)]))
+    expect people.admin.patch("/licences/L-0", `{"status":"revoked"}`).status() == 404
+
+    revoked = people.admin.patch(path, `{"status":"revoked"}`)
+    expect revoked.text_at("status") == "revoked" and revoked.text_at("expires_on") == "2040-01-01"
+    expect people.acme.patch(path, `{"status":"active"}`).status() == 403
+    expect is_refused(scenes.amend(people.acme, revoked, [span(713, 718)]), 409, "not_active")
+
+    restored = people.admin.patch(path, `{"status":"active","expires_on":"9999-12-31"}`)
+    expect restored.text_at("expires_on") == "9999-12-31"
+    expect scenes.amend(people.acme, restored, [span(713, 718)]).status() == 200
+  })
+}
+
+test "an amendment that races a revocation doesn't undo it" {
+  with_register(people => {
+    filed = scenes.file(people.acme, [span(703, 708)])
+    statuses = simulate(only: [], () => tasks.map_index(2, i => if i == 0 {
+      scenes.amend(people.acme, filed, [span(713, 718)]).status()
+    } else {
+      people.admin.patch(path_of(filed), `{"status":"revoked"}`).status()
+    }))
+
+    expect statuses == [200, 200] or statuses == [409, 200]
+    after = people.acme.get(path_of(filed))
+    expect after.text_at("status") == "revoked"
+    expect after.int_at("blocks.0.low_hz") == if statuses[0] == 200 { 713 } else { 703 }
+  })
+}
