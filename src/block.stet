@@ -3,7 +3,8 @@ import json { Json }
 import sql { Row }
 
 // Radio spectrum ends at 3,000 GHz.
-pub type Hertz = Int where 0 <= it <= 3_000_000_000_000
+pub const max_hertz = 3_000_000_000_000
+pub type Hertz = Int where 0 <= it <= max_hertz
 
 // A cell's number on the regulator's map.
 pub type Cell = Int where 0 <= it
