@@ -12,8 +12,9 @@ import server/owned
 import server/row_ids { Id }
 import server/tables { Admits, OfTenant }
 import server/verbs
+import ./block { Cell, Cells, Hertz, Link }
 import ./database { accounts }
-import ./holding { Licence }
+import ./holding { Expiry, Licence, Status }
 import ./plan { Plan }
 
 // ## Callers
@@ -177,4 +178,57 @@ fn key_in(holder: owned.Tenant, number: Str) -> db_group.Key {
   db_group.owned_tables(Licences.writable(holder))
     .with_table(Blocks.writable(holder))
     .key(["{number}"])
+}
+
+// ## What a search reads
+
+// A block with its licence's details, which are none if it's a rival's.
+pub data Entry is Row {
+  id: Text,
+  low_hz: Hertz,
+  high_hz: Hertz,
+  width_hz: Int,
+  cells: json.AsText<Cells>,
+  cell_numbers: List<Cell>,
+  status: Status,
+  link: Link?,
+  holder: Text?,
+  licence: Text?,
+  expires_on: Expiry?,
+}
+
+// A rival's details aren't in these rows, so no filter, order, count or cursor can depend on them.
+pub fn entries(reader: Reader) -> sql.Rows<Entry> {
+  in_full: sql.Rows<Entry> = """
+    select block.id, low_hz, high_hz, high_hz - low_hz as width_hz, cells, cell_numbers,
+      held.status, link, held.holder, held.id as licence, held.expires_on
+    from {blocks(reader)} join {licences(reader)} held on held.id = block.licence_id
+    """
+  :operator(operator) = reader.who else return in_full
+  """
+    select * from {in_full} own
+    union all
+    select id, low_hz, high_hz, high_hz - low_hz, cells, cell_numbers,
+      'active', null, null, null, null
+    from {rivals_occupancy(operator)} rival
+    """
+}
+
+// All that an operator can read of a rival's block. The id is random.
+data Occupancy is Row {
+  id: Text,
+  low_hz: Hertz,
+  high_hz: Hertz,
+  cells: json.AsText<Cells>,
+  cell_numbers: List<Cell>,
+}
+
+data ActiveLicence is Row { id: Text }
+
+// This mustn't look at expiry, or the day that a block disappeared would give the date away.
+fn rivals_occupancy(operator: Operator) -> sql.Rows<Occupancy> {
+  active = Licences.whole().any_owner_read<ActiveLicence>("status = 'active'")
+  Blocks.whole().any_owner_read<Occupancy>(
+    "holder <> {operator.tenant.id} and licence_id in (select active.id from {active} active)"
+  )
 }

@@ -64,5 +64,14 @@ pub Migrations is db.Schema {
         create index block_by_licence on block (licence_id)
         """,
     ),
+    db.step(
+      "index_blocks_for_search",
+      """
+        alter table block add column cell_numbers bigint[] not null
+          generated always as (string_to_array(btrim(cells, '[]'), ',')::bigint[]) stored;
+        create index block_by_cell on block using gin (cell_numbers);
+        create index block_by_frequency on block (low_hz, high_hz, id)
+        """,
+    ),
   ]
 }

@@ -14,12 +14,14 @@ import ./account_routes
 import ./database
 import ./licence_routes
 import ./plan_routes
+import ./search_routes
 import ./staff_routes
 
 fn add_routes(edit router: http.Router<Text>) {
   account_routes.add_routes(edit router)
   licence_routes.add_routes(edit router)
   plan_routes.add_routes(edit router)
+  search_routes.add_routes(edit router)
   staff_routes.add_routes(edit router)
   router.health("/healthz", () => true)
 }

@@ -1,0 +1,91 @@
+import server/scenarios { Reply, TestClient, anonymous, day, kill, start, wait }
+import ./scenes { pair, path_of, signed_in, span, with_register }
+
+with scenarios
+
+// Returns the low edge of each block that a search finds, on a page that has them all.
+fn lows(client: TestClient, query: Str) -> List<Int> {
+  reply = client.get("/blocks?{query}")
+  expect reply.int_at("items.size") == reply.int_at("total")
+  List.filled_by(reply.int_at("total"), i => reply.int_at("items.{i}.low_hz"))
+}
+
+test "a block is found if it shares some width and a cell" {
+  with_register(people => {
+    _ = scenes.file(people.acme, [
+      span(703, 708, [1, 2]),
+      span(708, 713, [2, 3]),
+      span(713, 718, [12]),
+    ])
+    for client in [people.acme, people.bolt, people.admin] {
+      expect lows(client, "") == [703, 708, 713]
+      expect lows(client, "low_hz=708&high_hz=713") == [708]
+      expect lows(client, "low_hz=707&high_hz=714") == [703, 708, 713]
+      expect lows(client, "low_hz=718").is_empty() and lows(client, "high_hz=703").is_empty()
+      expect lows(client, "cell=2") == [703, 708] and lows(client, "cell=1&cell=12") == [703, 713]
+      expect lows(client, "low_hz=708&cell=1").is_empty()
+    }
+  })
+}
+
+test "a rival sees a span and its cells, and the holder and staff see it all" {
+  with_register(people => {
+    number = scenes.file(people.acme, pair(703, 758)).text_at("number")
+    occupied = `{"low_hz":703,"high_hz":713,"cells":[1]`
+    expect people.bolt.get("/blocks").json_at("items.0") == occupied + "}"
+
+    details = `,"link":"uplink","holder":"acme","licence":"NUMBER","status":"active","expires_on":"2040-01-01"}`
+    for client in [people.acme, people.admin] {
+      expect client.get("/blocks").json_at("items.0")
+        == occupied + details.replace("NUMBER", number)
+    }
+
+    for query in [
+      "holder=acme",
+      "licence={number}",
+      "expires_from=2040-01-01",
+      "expires_to=2040-01-01",
+    ] {
+      expect lows(people.acme, query) == [703, 758] and lows(people.admin, query) == [703, 758]
+      expect lows(people.bolt, query).is_empty()
+    }
+  })
+}
+
+test "a licence occupies its blocks until it's ended, even after its expiry" {
+  with_register(people => {
+    path = path_of(scenes.file(people.acme, [span(703, 708)], "2027-03-02"))
+    kill()
+    wait(day * 3)
+    start([])
+    expect lows(people.bolt, "status=active") == [703]
+
+    expect people.admin.patch(path, `{"status":"expired"}`).status() == 200
+    expect lows(people.bolt, "").is_empty() and lows(people.bolt, "status=expired").is_empty()
+    expect lows(people.acme, "status=expired") == [703] and lows(people.admin, "") == [703]
+  })
+}
+
+test "sorting by expiry orders my blocks, and leaves rivals' tied" {
+  with_register(people => {
+    _ = scenes.file(people.acme, [span(703, 708)], "2050-01-01")
+    _ = scenes.file(people.bolt, [span(708, 713)], "2060-01-01")
+    _ = scenes.file(people.bolt, [span(713, 718)], "2030-01-01")
+    _ = scenes.file(people.acme, [span(718, 723)], "2040-01-01")
+    expect lows(people.admin, "sort=expires_on,low_hz") == [713, 718, 703, 708]
+    expect lows(people.acme, "sort=expires_on,low_hz") == [718, 703, 708, 713]
+    expect lows(people.acme, "sort=-expires_on,low_hz") == [708, 713, 703, 718]
+  })
+}
+
+test "a search needs a caller, and conditions that make sense" {
+  with_register(people => {
+    expect anonymous().get("/blocks").status() == 401
+    for query in [
+      "low_hz=705&high_hz=705", "low_hz=710&high_hz=705", "low_hz=-1", "cell=x", "status=lost",
+      "expires_to=0000-01-01", "holder=%00", "sort=cells", "limit=0", "after=nonsense",
+    ] {
+      expect (query, people.acme.get("/blocks?{query}").status()) == (query, 400)
+    }
+  })
+}
