@@ -3,6 +3,7 @@
 import error
 import json { Json }
 import sql { Row }
+import server/api_keys_sql
 import server/auth
 import server/db { Tx }
 import server/db_group
@@ -23,12 +24,18 @@ import ./plan { Plan }
 pub const staff_rank = 1
 pub const admin_rank = 2
 
+// A key works only on routes that are under these options. The `_` lets sessions use them too.
+pub const accepts_keys: http.Options = http.Options { caller_kinds: ["_", "key"] }
+
+// Sessions and keys are both sent as bearer tokens.
 pub fn sign_in(request: http.SignInRequest) -> auth.SignIn<Text> {
-  members_sql.identify_caller(request, accounts)
+  person = members_sql.identify_caller(request, accounts)
+  if person is not :unknown { return person }
+  api_keys_sql.by_api_key(request.bearer(), members_sql.account_of)
 }
 
-// One of an operator's people. An operator's changes take turns, because admitting one locks it.
-pub check Operator { tenant: owned.Tenant }
+// One of an operator's people or scripts. Its changes take turns, because admitting one locks it.
+pub check Operator { pub readonly caller: SignedIn<Text>, pub readonly tenant: owned.Tenant }
 
 pub Operator is verbs.Caller<Text> {
   checks = ["operator"]
@@ -40,7 +47,7 @@ pub Operator is verbs.Caller<Text> {
 fn operator_of(edit tx: Tx, caller: SignedIn<Text>) -> Operator {
   id = tx.one<Text>("select tenant from {Seats.rows_naming(caller.owner())}")
     else fail error.forbidden("Only an operator can do that.")
-  Operator { tenant: Seats.admit_in(edit tx, caller.owner(), id).0 }
+  Operator { caller, tenant: Seats.admit_in(edit tx, caller.owner(), id).0 }
 }
 
 // Anyone who may read the register.
@@ -99,7 +106,7 @@ pub fn tenant_id(code: Str) -> Text { "tenant:{code}" }
 pub data Seat is Row { role: Text }
 pub type Seats = tables.Seats<Seat>
 
-// All of an operator's people may do the same things.
+// All of an operator's people and keys have the same role.
 pub const filer_role: Str = "filer"
 
 pub fn operators_for_staff(staff: Staff<Text>) -> sql.Writable<Operators, sql.Everyone> {
@@ -119,6 +126,12 @@ pub fn accounts_for_staff(staff: Staff<Text>) -> sql.Rows<Account> {
     left join {seats_for_staff(staff)} seat on seat.who = member.id
     left join {operators_for_staff(staff)} on operator.id = seat.tenant
     """
+}
+
+// A key belongs to the operator, so its scripts go on working after the person who made it has
+// left.
+pub fn key_rights(operator: Operator) -> api_keys_sql.Rights {
+  api_keys_sql.tenant_key_rights(operator.tenant, filer_role, [filer_role])
 }
 
 // ## Licences and their blocks

@@ -1,4 +1,5 @@
 // The tables, and how accounts are kept in them.
+import server/api_keys_sql
 import server/db
 import server/db_group
 import server/idempotency_sql
@@ -73,5 +74,7 @@ pub Migrations is db.Schema {
         create index block_by_frequency on block (low_hz, high_hz, id)
         """,
     ),
+    api_keys_sql.create_table,
+    api_keys_sql.membership_foreign_key,
   ]
 }

@@ -12,6 +12,7 @@ import server/session_sql
 import ./access
 import ./account_routes
 import ./database
+import ./key_routes
 import ./licence_routes
 import ./plan_routes
 import ./search_routes
@@ -19,10 +20,14 @@ import ./staff_routes
 
 fn add_routes(edit router: http.Router<Text>) {
   account_routes.add_routes(edit router)
-  licence_routes.add_routes(edit router)
+  key_routes.add_routes(edit router)
   plan_routes.add_routes(edit router)
-  search_routes.add_routes(edit router)
   staff_routes.add_routes(edit router)
+  router.with(access.accepts_keys, group => {
+    licence_routes.add_routes(edit group)
+    search_routes.add_routes(edit group)
+  })
+
   router.health("/healthz", () => true)
 }
 

@@ -84,3 +84,14 @@ pub fn amend(client: TestClient, seen: Reply, blocks: [Sent]) -> Reply {
   body = json.object().put("revision", seen.int_at("revision")).put("blocks", blocks)
   client.put("{path_of(seen)}/blocks", body.finish())
 }
+
+pub fn add_key(person: TestClient, password: Str) -> Reply {
+  person.post(
+    "/keys",
+    json.object().put("label", "script of {person.name}").put("password", password).finish(),
+  )
+}
+
+pub fn script_with(key: Reply) -> TestClient {
+  as_user("script").with_header("authorization", "Bearer {key.text_at("key")}")
+}

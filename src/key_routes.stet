@@ -1,0 +1,50 @@
+// An operator's people make and revoke the keys that its scripts sign in with.
+import json { Json }
+import server/account { Password }
+import server/api_keys_sql
+import server/auth
+import server/db { Page, Tx }
+import server/http { Request, Response }
+import server/members
+import server/members_sql
+import server/owned
+import server/verbs { Verbs }
+import ./access { Operator }
+import ./database { accounts }
+
+pub fn add_routes(edit router: http.Router<Text>) {
+  router.read("GET /keys", list_keys)
+  router.change("DELETE /keys/:id", revoke_key)
+  router.with(members.slow, group => group.change_after("POST /keys", confirm, add_key))
+}
+
+fn list_keys(operator: Operator, paging: owned.Wanted<100>) -> Page<api_keys_sql.Key> {
+  api_keys_sql.list(operator.tenant, paging.page(), members_sql.account_of)
+}
+
+fn revoke_key(operator: Operator, edit tx: Tx, id: Str) {
+  api_keys_sql.revoke(edit tx, operator.tenant, id)
+}
+
+data NewKey is Json { label: Text, password: Password }
+
+// A key outlasts a session, so a stolen session mustn't be enough to make one. Returns the label.
+fn confirm(operator: Operator, take _key: http.CallKey, request: Request, new: NewKey) -> Text {
+  members.confirm_caller(request, operator.caller, new.password, accounts)
+  new.label
+}
+
+// Only the key's hash is stored, so this reply is the one time that it's shown.
+fn add_key(operator: Operator, edit tx: Tx, label: Text) -> Response {
+  token = auth.new_prefixed_token("key_")
+  options = api_keys_sql.Options { sessions: accounts.sessions() }
+  key = api_keys_sql.add(
+    edit tx,
+    operator.caller,
+    label,
+    token,
+    options,
+    access.key_rights(operator),
+  )
+  http.json(201, json.encode(key)).with_token("key", token)
+}
