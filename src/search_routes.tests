@@ -28,6 +28,23 @@ test "a block is found if it shares some width and a cell" {
   })
 }
 
+test "a long list of cells finds the same blocks as a short one" {
+  with_register(people => {
+    _ = scenes.file(people.acme, [
+      span(703, 708, [1, 2]),
+      span(708, 713, [2, 3]),
+      span(713, 718, [12]),
+    ])
+    unused = List.filled_by(998, i => "&cell={100 + i}").join("")
+    for client in [people.acme, people.bolt, people.admin] {
+      expect lows(client, "cell=2{unused}") == [703, 708]
+        and lows(client, "cell=4{unused}").is_empty()
+      expect lows(client, "cell=1&cell=12{unused}") == [703, 713]
+      expect client.get("/blocks?cell=1&cell=2&cell=3{unused}").status() == 400
+    }
+  })
+}
+
 test "a rival sees a span and its cells, and the holder and staff see it all" {
   with_register(people => {
     number = scenes.file(people.acme, pair(703, 758)).text_at("number")
