@@ -169,3 +169,21 @@ test "an amendment that races a revocation doesn't undo it" {
     expect after.int_at("blocks.0.low_hz") == if statuses[0] == 200 { 713 } else { 703 }
   })
 }
+
+test "filings that race for an operator's last licence don't both get it" {
+  inserts: [Sql] = [
+    "insert into band_plan values (1, 703, 5, 55)",
+    "insert into operator values ('tenant:acme', 'acme', 'Acme')",
+    """
+      insert into licence select n::text, 'tenant:acme', 1, 'revoked', '2040-01-01', 1
+      from generate_series(1, 99999) n
+      """,
+  ]
+  scenes.with_rows(inserts, () => {
+    expect scenes.add_account(signed_in("admin"), "ann", "acme").status() == 201
+    ann = signed_in("ann")
+    replies = tasks.map_index(2, _ => scenes.file(ann, [span(703, 708)]))
+    expect replies.count(reply => reply.status() == 201) == 1
+    expect replies.count(reply => is_refused(reply, 409, "too_many_licences")) == 1
+  })
+}

@@ -1,15 +1,18 @@
 // Helpers for scenes, which run the real server beside an empty database, on a simulated network
 // and clock.
 import json
+import sql
 import server/db { Schema }
 import server/scenarios { Reply, TestClient, anonymous, as_user }
 import server/test_db
 import ./database
 import ./main
 
-pub fn with_server(scene: fn()) {
+pub fn with_server(scene: fn()) { with_rows([], scene) }
+
+pub fn with_rows(inserts: [Sql], scene: fn()) {
   settings: [Str] = ["ADMIN_NAME=admin", "ADMIN_PASSWORD={password_of("admin")}"]
-  test_db.run(main.main, database.Migrations.steps, settings: settings, scene)
+  test_db.run(main.main, database.Migrations.steps, settings: settings, inserts: inserts, scene)
 }
 
 pub fn password_of(name: Str) -> Text { "the password of {name}" }
