@@ -5,7 +5,9 @@ limits src/main.stet
   may listen on ($HOST or 127.0.0.1):($PORT or 8080)
   may connect to $DATABASE_URL
 
-  // One file says which rows a statement can reach. Plain SQL can reach any (stet doc POSTGRES).
-  only src/access may use server/tables
-  only src/register may use db_group.update
+  // One file says which rows a statement can reach. Plain SQL could reach any.
+  only src/access may use server/tables, other opt-outs
   nobody may use db.unchecked
+
+  // Licences and blocks are saved only where their rules are proved.
+  only src/register may use db_group.update, db_group.update_several, db_group.update_each
