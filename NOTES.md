@@ -9,6 +9,10 @@
   only for raster and pairing. Nor does a filing wait for approval. Staff can revoke it.
 - **Does a licence end by itself at its expiry?** Taken as no. If its blocks left a rival's search on
   that day, the search would give the date away. They stay occupied until staff end the licence.
+- **What does a search by expiry, holder or licence number do with rivals' blocks?** It leaves them
+  all out, as blocks that have no such field. So such a search doesn't show what's free.
+- **Who sets the expiry?** The filing gives it, and any date is taken. After that only staff can.
+- **Is there one plan, or one for each band?** One for the whole register.
 
 ## Rules that must always hold
 1. Every block in the register starts and ends a whole number of steps from the plan's origin.
@@ -19,3 +23,21 @@
 4. A rival never learns my name, licence numbers or expiry dates from a search: not from its rows,
    its counts, its order or its pages.
 5. Nobody but me amends my blocks, and an amendment is saved whole or not at all.
+
+## Other rules
+- The raster runs below the origin as well as above it.
+- A plan's duplex gap has to be a whole number of steps.
+- A pair's two blocks may cover different cells, and the blocks of one licence may overlap.
+- An amendment can't pair or unpair a licence, and only an active licence can be amended.
+- A block's cells are kept in order, each once. A cell is any whole number from 0 up.
+- Licence numbers are random, and licences are never deleted. Ended ones count toward the quota.
+- A rival's licence gets the same 404 as a number that isn't in use.
+- A search for a range of no width is refused, because an empty answer would make it look free.
+- In a sort by a licence's details, rivals' blocks are tied, and come last, or first if it's
+  descending. Their status counts as `active`. Remaining ties are in a random but stable order.
+- All of an operator's people have the same rights. Its keys can file, amend, surrender and read,
+  but can't manage keys.
+- A key works until one of the operator's people revokes it, even if its maker has been disabled.
+- Staff can't file or amend for an operator. Any of them can add staff, but only the first admin can
+  disable staff.
+- There's no password reset. Staff disable the account, and add another.
