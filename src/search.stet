@@ -25,10 +25,38 @@ pub Search is http.Query
 
 // Returns every condition but the cells, because a filter can't look into an array.
 pub fn Search.filter(self) -> Filter {
-  var conditions: List<Filter> = [overlapping(@low_hz, @high_hz)]
+  claim every entry: Candidate { passes(result, entry) == some(is_wanted(self, entry)) }
+
+  // A block that only touches an edge of the range is never found.
+  claim every entry: Candidate {
+    if entry.block.high_hz == @low_hz or entry.block.low_hz == @high_hz {
+      passes(result, entry) == some(false)
+    }
+  }
+
+  // Asking only about frequencies never makes a range that's in use look free.
+  claim every entry: Candidate {
+    every hertz: Hertz {
+      if identical(self, Search { low_hz: @low_hz, high_hz: @high_hz, cell: @cell, sort: @sort })
+          and @low_hz <= hertz < @high_hz
+          and entry.block.low_hz <= hertz < entry.block.high_hz {
+        passes(result, entry) == some(true)
+      }
+    }
+  }
+
+  var conditions: List<Filter> = [
+    filters.compare("low_hz", :less, :int(@high_hz)),
+    filters.compare("high_hz", :greater, :int(@low_hz)),
+  ]
   if not @status.is_empty() {
     names = @status.map(each => Value.text(each.name))
     conditions.push(:one_of(:field(filters.Name { text: "status" }), names))
+  }
+
+  prove every entry: Candidate {
+    passes(:all_of(conditions), entry)
+      == some(shares_width(self, entry) and has_status(self, entry))
   }
 
   if @expires_from is some(first) {
@@ -50,31 +78,6 @@ pub fn Search.filter(self) -> Filter {
   :all_of(conditions)
 }
 
-fn overlapping(low_hz: Hertz, high_hz: Hertz) -> Filter {
-  proved require low_hz < high_hz
-
-  // A block passes exactly when the span that it shares with the range has some width.
-  claim every each: Block {
-    filters.meaning(result, name => edge_of(each, name), (_, _) => none)
-      == some(min(each.high_hz, high_hz) - max(each.low_hz, low_hz) > 0)
-  }
-
-  :all_of([
-    filters.compare("low_hz", :less, :int(high_hz)),
-    filters.compare("high_hz", :greater, :int(low_hz)),
-  ])
-}
-
-spec fn edge_of(each: Block, name: filters.Name) -> Value? {
-  if name.text == "low_hz" {
-    :int(each.low_hz)
-  } else if name.text == "high_hz" {
-    :int(each.high_hz)
-  } else {
-    none
-  }
-}
-
 type SortKey = low_hz | high_hz | width_hz | link | status | expires_on | holder | licence
 
 pub fn Search.order(self) -> List<Sort> {
@@ -90,4 +93,53 @@ pub fn Search.order(self) -> List<Sort> {
   }
 
   keys
+}
+
+// ## The search in the spec's words
+// These are for claims, and share no code with the filter.
+
+// A block as a search sees it. A rival's has no holder, licence or expiry.
+data Candidate { block: Block, status: Status, holder: Text?, licence: Text?, expires_on: Expiry? }
+
+spec fn is_wanted(search: Search, entry: Candidate) -> Bool {
+  shares_width(search, entry)
+    and has_status(search, entry)
+    and expires_late_enough(search, entry)
+    and expires_early_enough(search, entry)
+    and (search.holder is none or entry.holder == search.holder)
+    and (search.licence is none or entry.licence == search.licence)
+}
+
+spec fn shares_width(search: Search, entry: Candidate) -> Bool {
+  min(entry.block.high_hz, search.high_hz) - max(entry.block.low_hz, search.low_hz) > 0
+}
+
+spec fn has_status(search: Search, entry: Candidate) -> Bool {
+  search.status.size == 0 or search.status.has(entry.status)
+}
+
+spec fn expires_late_enough(search: Search, entry: Candidate) -> Bool {
+  first = search.expires_from else return true
+  entry.expires_on is some(day) and first <= day
+}
+
+spec fn expires_early_enough(search: Search, entry: Candidate) -> Bool {
+  last = search.expires_to else return true
+  entry.expires_on is some(day) and day <= last
+}
+
+spec fn passes(filter: Filter, entry: Candidate) -> Bool? {
+  filters.meaning(filter, name => field_of(entry, name), (_, _) => none)
+}
+
+spec fn field_of(entry: Candidate, name: filters.Name) -> Value? {
+  match name.text {
+    "low_hz" => :int(entry.block.low_hz)
+    "high_hz" => :int(entry.block.high_hz)
+    "status" => :text(entry.status.name)
+    "expires_on" => if entry.expires_on is some(day) { :date(day) } else { :null }
+    "holder" => if entry.holder is some(code) { :text(code) } else { :null }
+    "licence" => if entry.licence is some(number) { :text(number) } else { :null }
+    else => none
+  }
 }
