@@ -25,7 +25,20 @@ pub fn Block.width_hz(self) -> Int { @high_hz - @low_hz }
 
 // Returns the block with its cells in order and listed once, so that equal blocks look the same.
 pub fn Block.normalized(self) -> Block {
+  claim is_kept_as(self, result)
+
   var cells = @cells.value.sorted()
   cells.dedup()
   Block { ..self, cells: json.AsText<Cells>(cells) }
+}
+
+// Whether `kept` has just the link, edges and cells that were sent, with each cell once and in
+// order.
+pub spec fn is_kept_as(sent: Block, kept: Block) -> Bool {
+  kept.link == sent.link
+    and kept.low_hz == sent.low_hz
+    and kept.high_hz == sent.high_hz
+    and (every cell in sent.cells.value { kept.cells.value.has(cell) })
+    and (every cell in kept.cells.value { sent.cells.value.has(cell) })
+    and (every i in 1..kept.cells.value.size { kept.cells.value[i - 1] < kept.cells.value[i] })
 }

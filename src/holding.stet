@@ -31,6 +31,14 @@ pub fn Holding.file(
   expires_on: Expiry,
   blocks: Map<Text, Block>,
 ) {
+  claim succeeds == (old @licence is none and plan.allows(band_plan, blocks.values()))
+  claim if succeeds {
+    @licence == Licence { plan_id, status: :active, expires_on, revision: 1 }
+      and identical(@blocks, blocks)
+  }
+
+  claim if fails { identical(self, old self) }
+
   if @licence is not none {
     fail error.new(500, "a new licence's random number is in use")
   }

@@ -8,8 +8,11 @@ import server/row
 import server/row_ids { Id }
 import server/verbs { Verbs }
 import ./access { HeldLicence, Licences, Operator, Operators, Reader }
+import ./block
 import ./block { Block }
-import ./holding { Expiry, Ruling, Status }
+import ./holding { Expiry, Holding, Ruling, Status }
+import ./plan
+import ./plan { Plan }
 import ./register
 
 pub fn add_routes(edit router: http.Router<Text>) {
@@ -54,12 +57,36 @@ fn show(reader: Reader, edit tx: Tx, number: Str) -> Shown {
 fn random_id() -> Text { codec.hex(Random.bytes(12)) }
 
 fn with_new_ids(filed: [Block]) -> Map<Text, Block> {
-  Map.of(filed, each => (random_id(), each.normalized()))
+  claim are_kept_as(filed, result.values())
+
+  // So the plan's check gives the answer that it would for the blocks as they were sent.
+  claim every band_plan: Plan {
+    plan.allows(band_plan, result.values()) == plan.allows(band_plan, filed)
+  }
+
+  var blocks = Map<Text, Block>()
+  for each in filed {
+    var id = random_id()
+    while blocks.has(id) { id = random_id() }
+    blocks[id] = each.normalized()
+  }
+
+  blocks
+}
+
+spec fn are_kept_as(sent: [Block], kept: [Block]) -> Bool {
+  kept.size == sent.size and every i in 0..sent.size { block.is_kept_as(sent[i], kept[i]) }
 }
 
 data Filing is Json { expires_on: Expiry, blocks: FiledBlocks }
 
 fn file(operator: Operator, edit tx: Tx, filing: Filing) -> Created<Shown> {
+  claim before Holding.file(_, _, _, expires_on, held_blocks) {
+    expires_on == filing.expires_on and are_kept_as(filing.blocks, held_blocks.values())
+  }
+
+  claim if succeeds { Holding.file returned _ }
+
   count = row.required(tx.one<Int>("select count(*) from {access.licences(operator.reader())}"))
   if count >= max_licences_per_operator {
     fail error.conflict(
