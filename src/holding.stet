@@ -51,9 +51,18 @@ pub fn Holding.file(
 // Replaces all of the blocks. `revision` is the one that the caller last saw, so that one script's
 // amendment can't silently undo another's.
 pub fn Holding.amend(edit self, band_plan: Plan, revision: Int, blocks: Map<Text, Block>) {
-  claim if succeeds {
-    (old @licence) is some(before) and before.revision == revision
+  claim succeeds
+    == ((old @licence) is some(before)
+      and before.status is :active
+      and before.revision == revision
+      and plan.allows(band_plan, blocks.values())
+      and plan.has_link(blocks.values()) == plan.has_link((old @blocks).values()))
+  claim if succeeds and (old @licence) is some(before) {
+    @licence == Licence { ..before, revision: before.revision + 1 }
+      and identical(@blocks.values(), blocks.values())
   }
+
+  claim if fails { identical(self, old self) }
 
   edit licence = @licence else fail error.not_found()
   licence.check_active()
@@ -75,6 +84,14 @@ pub fn Holding.amend(edit self, band_plan: Plan, revision: Int, blocks: Map<Text
 }
 
 pub fn Holding.surrender(edit self) {
+  claim succeeds == ((old @licence) is some(before) and before.status is :active)
+  claim if succeeds and (old @licence) is some(before) {
+    @licence == Licence { ..before, status: :surrendered, revision: before.revision + 1 }
+  }
+
+  claim identical(@blocks, old @blocks)
+  claim if fails { identical(self, old self) }
+
   edit licence = @licence else fail error.not_found()
   licence.check_active()
   licence.status = :surrendered
@@ -86,6 +103,16 @@ pub data Ruling { status: Status? = none, expires_on: Expiry? = none }
 pub Ruling is Json { null_is_none = false }
 
 pub fn Holding.apply(edit self, ruling: Ruling) {
+  claim succeeds == (old @licence is not none)
+  claim if succeeds and (old @licence) is some(before) {
+    @licence == Licence {
+      ..before,
+      status: ruling.status else before.status,
+      expires_on: ruling.expires_on else before.expires_on,
+      revision: before.revision + 1,
+    }
+  }
+
   claim identical(@blocks, old @blocks)
 
   edit licence = @licence else fail error.not_found()
@@ -103,10 +130,39 @@ fn Licence.check_active(self) {
 // Returns `filed`, where each block that's already held has the id that it's held under. Ids break
 // ties in a search's order, so a block that's left alone then keeps its place among the pages.
 fn reuse_ids(held: Map<Text, Block>, filed: Map<Text, Block>) -> Map<Text, Block> {
+  claim identical(result.values(), filed.values())
+
+  // A held id never passes to a different block.
+  claim every id, each in result { filed.has(id) or held.get(id) == each }
+
+  // If a block is held once and sent again, it keeps its id.
+  claim every id, each in held {
+    if filed.values().has(each)
+        and not filed.has(id)
+        and (every other_id, other in held { other_id == id or other != each }) {
+      result.get(id) == each
+    }
+  }
+
   var blocks = Map<Text, Block>()
   held_ids = held.keys()
   for new_id, each in filed {
-    old_id = held_ids.first_where(id => held[id] == each and not blocks.has(id))
+    invariant identical(blocks.values(), filed.values()[..blocks.size])
+    invariant blocks.size + _rest.size() == filed.size
+    invariant every id, kept in blocks {
+      not _rest.has(id) and (filed.has(id) or held.get(id) == kept)
+    }
+
+    invariant every id, kept in held {
+      if blocks.values().has(kept)
+          and not filed.has(id)
+          and (every other_id, other in held { other_id == id or other != kept }) {
+        blocks.get(id) == kept
+      }
+    }
+
+    old_id =
+      held_ids.first_where(id => held[id] == each and not blocks.has(id) and not filed.has(id))
     blocks[old_id else new_id] = each
   }
 

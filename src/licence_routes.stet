@@ -59,7 +59,8 @@ fn random_id() -> Text { codec.hex(Random.bytes(12)) }
 fn with_new_ids(filed: [Block]) -> Map<Text, Block> {
   claim are_kept_as(filed, result.values())
 
-  // So the plan's check gives the answer that it would for the blocks as they were sent.
+  // So the plan's checks give the answers that they would for the blocks as they were sent.
+  claim plan.has_link(result.values()) == plan.has_link(filed)
   claim every band_plan: Plan {
     plan.allows(band_plan, result.values()) == plan.allows(band_plan, filed)
   }
@@ -107,6 +108,12 @@ fn file(operator: Operator, edit tx: Tx, filing: Filing) -> Created<Shown> {
 data Amendment is Json { revision: Int, blocks: FiledBlocks }
 
 fn amend(operator: Operator, edit tx: Tx, number: Str, amendment: Amendment) -> Shown {
+  claim before Holding.amend(_, _, revision, held_blocks) {
+    revision == amendment.revision and are_kept_as(amendment.blocks, held_blocks.values())
+  }
+
+  claim if succeeds { Holding.amend returned _ }
+
   blocks = with_new_ids(amendment.blocks)
   register.update(edit tx, access.holding_key(operator, number), (held, current) => {
     held.amend(current.plan, amendment.revision, blocks)

@@ -37,7 +37,9 @@ fn keep_rules(edit held: Holding, current: StoredPlan, change: Change) {
   }
 
   // A pair can't get out of the duplex rule by dropping its labels, or one of its blocks.
-  claim if succeeds and (old held).licence is not none { has_link(held) == has_link(old held) }
+  claim if succeeds and (old held).licence is not none {
+    plan.has_link(held.blocks.values()) == plan.has_link((old held).blocks.values())
+  }
 
   change(edit held, current)
 }
@@ -48,8 +50,4 @@ spec fn is_lawful(held: Holding, band_plan: Plan) -> Bool {
   } else {
     plan.allows(band_plan, held.blocks.values())
   }
-}
-
-spec fn has_link(held: Holding) -> Bool {
-  any each in held.blocks.values() { each.link is :uplink or each.link is :downlink }
 }
