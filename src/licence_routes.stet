@@ -98,7 +98,7 @@ fn file(operator: Operator, edit tx: Tx, filing: Filing) -> Created<Shown> {
 
   number = "L-{random_id()}"
   blocks = with_new_ids(filing.blocks)
-  register.update(edit tx, access.holding_key(operator, number), (held, current) => {
+  register.update_as_holder(edit tx, operator, number, (held, current) => {
     held.file(current.plan, current.id, filing.expires_on, blocks)
   })
 
@@ -115,7 +115,7 @@ fn amend(operator: Operator, edit tx: Tx, number: Str, amendment: Amendment) -> 
   claim if succeeds { Holding.amend returned _ }
 
   blocks = with_new_ids(amendment.blocks)
-  register.update(edit tx, access.holding_key(operator, number), (held, current) => {
+  register.update_as_holder(edit tx, operator, number, (held, current) => {
     held.amend(current.plan, amendment.revision, blocks)
   })
 
@@ -123,13 +123,12 @@ fn amend(operator: Operator, edit tx: Tx, number: Str, amendment: Amendment) -> 
 }
 
 fn surrender(operator: Operator, edit tx: Tx, number: Str) -> Shown {
-  register.update(edit tx, access.holding_key(operator, number), (held, _) => held.surrender())
+  register.update_as_holder(edit tx, operator, number, (held, _) => held.surrender())
   show(operator.reader(), edit tx, number)
 }
 
 // Staff renew, end or restore a licence.
 fn rule_on(staff: Staff<Text>, edit tx: Tx, number: Str, ruling: Ruling) -> Shown {
-  key = access.holding_key_for_staff(staff, edit tx, number)
-  register.update(edit tx, key, (held, _) => held.apply(ruling))
+  register.update_as_staff(edit tx, staff, number, (held, _) => held.apply(ruling))
   show(access.staff_reader(staff), edit tx, number)
 }

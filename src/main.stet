@@ -15,8 +15,18 @@ import ./database
 import ./key_routes
 import ./licence_routes
 import ./plan_routes
+import ./register
 import ./search_routes
 import ./staff_routes
+
+// Only these send writes of their own to the database. Licences and blocks are left to the first,
+// where their rules are proved.
+claim never uses Db.write except [
+  register.update,
+  plan_routes.replace_plan,
+  staff_routes.add_operator,
+  staff_routes.add_account,
+]
 
 fn add_routes(edit router: http.Router<Text>) {
   account_routes.add_routes(edit router)

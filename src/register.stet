@@ -2,15 +2,48 @@
 import error
 import server/db { Tx }
 import server/db_group
-import ./access { StoredPlan }
+import server/http { Staff }
+import ./access { Operator, StoredPlan }
 import ./holding { Holding }
 import ./plan
 import ./plan { Plan }
 
 pub type Change = pure fn(edit Holding, StoredPlan) fails error.Error
 
+// Changes one of the operator's own licences, or files one.
+pub fn update_as_holder(edit tx: Tx, operator: Operator, number: Str, change: Change) {
+  key = access.holding_key(operator, number)
+  update(edit tx, key, (held, current) => keep_holder_rules(edit held, current, change))
+}
+
+// Changes any operator's licence.
+pub fn update_as_staff(edit tx: Tx, staff: Staff<Text>, number: Str, change: Change) {
+  key = access.holding_key_for_staff(staff, edit tx, number)
+  update(edit tx, key, (held, current) => keep_staff_rules(edit held, current, change))
+}
+
+fn keep_holder_rules(edit held: Holding, current: StoredPlan, change: Change) {
+  // An operator can't renew its own licence, or touch one that has ended.
+  claim if succeeds and (old held).licence is some(before) {
+    before.status is :active
+      and held.licence is some(after)
+      and after.expires_on == before.expires_on
+  }
+
+  change(edit held, current)
+}
+
+fn keep_staff_rules(edit held: Holding, current: StoredPlan, change: Change) {
+  // Staff can't file or amend for an operator.
+  claim if succeeds {
+    (old held).licence is not none and identical(held.blocks, (old held).blocks)
+  }
+
+  change(edit held, current)
+}
+
 // Locks a holding, calls `change` on it, and saves the difference.
-pub fn update(edit tx: Tx, key: db_group.Key, change: Change) {
+fn update(edit tx: Tx, key: db_group.Key, change: Change) {
   current = tx.one<StoredPlan>("select * from {access.plans()}")
     else fail error.conflict("Staff haven't set the band plan yet.", code: "no_plan")
   _ = db_group.update(
@@ -34,6 +67,11 @@ fn keep_rules(edit held: Holding, current: StoredPlan, change: Change) {
   // A licence is never deleted, and each change to it makes a new revision.
   claim if succeeds and (old held).licence is some(before) {
     held.licence is some(after) and after.revision == before.revision + 1
+  }
+
+  // A licence refers to the plan that it was checked against, which then can't be deleted.
+  claim if succeeds and held.licence is some(after) {
+    after.plan_id == ((old held).licence?.plan_id else current.id)
   }
 
   // A pair can't get out of the duplex rule by dropping its labels, or one of its blocks.
