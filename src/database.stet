@@ -2,6 +2,7 @@
 import server/api_keys_sql
 import server/db
 import server/db_group
+import server/db_rules
 import server/idempotency_sql
 import server/members_sql
 import server/owned
@@ -76,5 +77,8 @@ pub Migrations is db.Schema {
     ),
     api_keys_sql.create_table,
     api_keys_sql.membership_foreign_key,
+    // A licence's foreign key stops its plan from being deleted, and this stops it from being
+    // edited. Either could leave blocks off the raster.
+    db_rules.on_update("plan_is_never_edited", "band_plan", "false"),
   ]
 }
