@@ -88,6 +88,17 @@ pub fn amend(client: TestClient, seen: Reply, blocks: [Sent]) -> Reply {
   client.put("{path_of(seen)}/blocks", body.finish())
 }
 
+// Returns each page of a search, by following `next` to the end.
+pub fn all_pages(client: TestClient, path: Str) -> List<Reply> {
+  var pages: List<Reply> = [client.get(path)]
+  loop {
+    page = pages[pages.size - 1]
+    expect page.status() == 200 and pages.size <= 100
+    next = json.parse(page.body).at("next").opt_text() else return pages
+    pages.push(client.get("{path}&after={next}"))
+  }
+}
+
 pub fn add_key(person: TestClient, password: Str) -> Reply {
   person.post(
     "/keys",

@@ -1,4 +1,5 @@
 import server/scenarios { Reply, TestClient, anonymous, day, kill, start, wait }
+import ./model { Key, Order, Party, Query }
 import ./scenes { pair, path_of, signed_in, span, with_register }
 
 with scenarios
@@ -92,6 +93,51 @@ test "sorting by expiry orders my blocks, and leaves rivals' tied" {
     expect lows(people.admin, "sort=expires_on,low_hz") == [713, 718, 703, 708]
     expect lows(people.acme, "sort=expires_on,low_hz") == [718, 703, 708, 713]
     expect lows(people.acme, "sort=-expires_on,low_hz") == [708, 713, 703, 718]
+  })
+}
+
+test "every sort is in order across its pages, whether or not rivals' blocks have a value" {
+  set_time_limit(5m)
+  viewer = each(Party.all)
+  with_register(people => {
+    register = model.fill(people)
+    for key in Key.all {
+      for is_descending in [false, true] {
+        // With one block on a page, every block's cursor is followed.
+        query = Query { sort: [Order { key, is_descending }], limit: 1 }
+        model.check_search(people, viewer, register, query)
+      }
+    }
+  })
+}
+
+test "a second sort key orders the ties of the first, across pages" {
+  set_time_limit(5m)
+  (is_first_descending, is_second_descending) = (each(false, true), each(false, true))
+  with_register(people => {
+    register = model.fill(people)
+    for first in [Key.high_hz, :status, :link, :expires_on] {
+      for second in [Key.width_hz, :holder, :licence] {
+        sort: List<Order> = [
+          Order { key: first, is_descending: is_first_descending },
+          Order { key: second, is_descending: is_second_descending },
+        ]
+        model.check_search(people, :bolt, register, Query { sort, limit: 1 })
+      }
+    }
+  })
+}
+
+test "an amendment between pages doesn't repeat or skip the blocks that it left alone" {
+  with_register(people => {
+    tied = List.filled_by(8, i => span(703, 708, [i]))
+    filed = scenes.file(people.acme, tied)
+    first = people.bolt.get("/blocks?limit=4")
+    path = "/blocks?limit=4&after={first.text_at("next")}"
+    rest = people.bolt.get(path).json_at("items")
+
+    expect scenes.amend(people.acme, filed, tied.reversed() + [span(698, 703)]).status() == 200
+    expect people.bolt.get(path).json_at("items") == rest
   })
 }
 

@@ -1,0 +1,209 @@
+// A plain list of licences, and what a search of it should find. It's written from the spec's
+// words, and shares no code with the server.
+import json { Json }
+import server/scenarios { TestClient }
+import ./scenes { Sent }
+
+pub type Party = acme | bolt | staff
+
+pub fn client_of(people: scenes.Register, party: Party) -> TestClient {
+  match party {
+    :acme => people.acme
+    :bolt => people.bolt
+    :staff => people.admin
+  }
+}
+
+pub const statuses: List<Text> = ["active", "surrendered", "revoked", "expired"]
+
+// A licence, with the fields that its holder is shown.
+pub data Held is Json {
+  number: Text,
+  holder: Text,
+  status: Text,
+  expires_on: Text,
+  revision: Int,
+  blocks: List<Sent>,
+}
+
+// ## Searches
+
+pub type Key = low_hz | high_hz | width_hz | link | status | expires_on | holder | licence
+pub data Order { key: Key, is_descending: Bool = false }
+
+pub data Query {
+  low_hz: Int? = none,
+  high_hz: Int? = none,
+  cells: List<Int> = [],
+  statuses: List<Text> = [],
+  expires_from: Text? = none,
+  expires_to: Text? = none,
+  holder: Text? = none,
+  licence: Text? = none,
+  sort: List<Order> = [],
+  limit: Int = 100,
+}
+
+pub fn Query.path(self) -> Text {
+  var path = "/blocks?limit={@limit}"
+  if @low_hz is some(hertz) { path.add("&low_hz={hertz}") }
+  if @high_hz is some(hertz) { path.add("&high_hz={hertz}") }
+  for cell in @cells { path.add("&cell={cell}") }
+  for status in @statuses { path.add("&status={status}") }
+  if @expires_from is some(day) { path.add("&expires_from={day}") }
+  if @expires_to is some(day) { path.add("&expires_to={day}") }
+  if @holder is some(code) { path.add("&holder={code}") }
+  if @licence is some(number) { path.add("&licence={number}") }
+  if not @sort.is_empty() {
+    keys = @sort.map(order => if order.is_descending { "-{order.key}" } else { "{order.key}" })
+    path.add("&sort={keys.join(",")}")
+  }
+
+  path
+}
+
+// A block as a search shows it.
+data Item is Json {
+  low_hz: Int,
+  high_hz: Int,
+  cells: List<Int>,
+  link: Text? = none,
+  holder: Text? = none,
+  licence: Text? = none,
+  status: Text? = none,
+  expires_on: Text? = none,
+}
+
+data Page is Json { items: List<Item>, total: Int, next: Text? }
+
+fn visible_to(viewer: Party, register: [Held]) -> List<Item> {
+  var items = List<Item>()
+  for held in register {
+    for each in held.blocks {
+      occupied = Item { low_hz: each.low_hz, high_hz: each.high_hz, cells: each.cells }
+      if viewer is :staff or viewer.name == held.holder {
+        items.push(Item {
+          ..occupied,
+          link: each.link,
+          holder: held.holder,
+          licence: held.number,
+          status: held.status,
+          expires_on: held.expires_on,
+        })
+      } else if held.status == "active" {
+        items.push(occupied)
+      }
+    }
+  }
+
+  items
+}
+
+// Looks for a whole hertz, and a cell, that are in both.
+fn Query.overlaps(self, item: Item) -> Bool {
+  hertz = List.filled_by(item.high_hz - item.low_hz, i => item.low_hz + i)
+  hertz.any(hz => (@low_hz else 0) <= hz < (@high_hz else Int.max_value()))
+    and (@cells.is_empty() or item.cells.any(cell => @cells.has(cell)))
+}
+
+fn Query.finds(self, item: Item) -> Bool {
+  if @expires_from is some(first) and not (item.expires_on is some(day) and first <= day) {
+    return false
+  }
+
+  if @expires_to is some(last) and not (item.expires_on is some(day) and day <= last) {
+    return false
+  }
+
+  @overlaps(item)
+    and (@statuses.is_empty() or @statuses.has(item.status else "active"))
+    and (@holder is none or @holder == item.holder)
+    and (@licence is none or @licence == item.licence)
+}
+
+// A detail that isn't shown ranks after any that is.
+fn Item.rank(self, key: Key) -> (Bool, Int, Text) {
+  detail: Text? = match key {
+    :low_hz => return (false, @low_hz, "")
+    :high_hz => return (false, @high_hz, "")
+    :width_hz => return (false, @high_hz - @low_hz, "")
+    :link => @link
+    :status => @status else "active"
+    :expires_on => @expires_on
+    :holder => @holder
+    :licence => @licence
+  }
+
+  (detail is none, 0, detail else "")
+}
+
+fn Query.is_in_order(self, first: Item, second: Item) -> Bool {
+  by_default: List<Order> = [Order { key: :low_hz }, Order { key: :high_hz }]
+  for order in if @sort.is_empty() { by_default } else { @sort } {
+    (a, b) = (first.rank(order.key), second.rank(order.key))
+    if a != b { return (a < b) != order.is_descending }
+  }
+
+  true
+}
+
+fn in_any_order(items: [Item]) -> List<Text> { items.map(item => json.encode(item)).sorted() }
+
+fn read_pages(client: TestClient, query: Query) -> List<Page> {
+  scenes.all_pages(client, query.path()).map(reply => json.decode_strict<Page>(reply.body))
+}
+
+// Reads every page of a search, and compares its blocks, order and totals with the plain list's.
+pub fn check_search(people: scenes.Register, viewer: Party, register: [Held], query: Query) {
+  asked = "{viewer}: {query.path().first_bytes(300)}"
+  wanted = visible_to(viewer, register).filter(item => query.finds(item))
+  pages = read_pages(client_of(people, viewer), query)
+  found = pages.flat_map(page => page.items)
+  expect (asked, in_any_order(found)) == (asked, in_any_order(wanted))
+  for i in 1..found.size {
+    expect (asked, query.is_in_order(found[i - 1], found[i])) == (asked, true)
+  }
+
+  expect pages.size == max(wanted.size.ceil_div(query.limit), 1)
+  for page in pages {
+    expect page.total == wanted.size and page.items.size <= query.limit
+  }
+
+  // Ties are in the same order at any page size.
+  if pages.size > 1 {
+    expect found == read_pages(client_of(people, viewer), Query { ..query, limit: 100 })[0].items
+  }
+}
+
+// ## A register to search
+
+// Files and rules on licences that tie in every sort key, and returns them. Each block has a cell
+// of its own, so a page that repeats one can't make up for a page that skips another.
+pub fn fill(people: scenes.Register) -> List<Held> {
+  filings: List<(Party, List<Sent>, Text, Text)> = [
+    (:acme, scenes.pair(703, 758), "2027-01-01", "active"),
+    (:bolt, [scenes.span(703, 713), scenes.span(708, 713)], "2028-01-01", "active"),
+    (:acme, [scenes.span(713, 718), scenes.span(703, 723)], "2028-01-01", "active"),
+    (:bolt, scenes.pair(708, 763), "2026-01-01", "active"),
+    (:acme, [scenes.span(708, 713)], "2026-01-01", "revoked"),
+    (:bolt, [scenes.span(713, 723)], "2029-01-01", "expired"),
+    (:bolt, [scenes.span(698, 703)], "2028-01-01", "surrendered"),
+    (:acme, [scenes.span(703, 713)], "2029-01-01", "active"),
+  ]
+  var register = List<Held>(), count = 0
+  for (holder, spans, expires_on, status) in filings {
+    var blocks = List<Sent>()
+    for each in spans {
+      blocks.push(Sent { ..each, cells: [count % 4, 10 + count] })
+      count += 1
+    }
+
+    filed = scenes.file(client_of(people, holder), blocks, expires_on)
+    ruling = json.object().put("status", status).finish()
+    expect people.admin.patch(scenes.path_of(filed), ruling).status() == 200
+    number = filed.text_at("number")
+    register.push(Held { number, holder: holder.name, status, expires_on, revision: 2, blocks })
+  }
+
+  register
+}
