@@ -1,142 +1,150 @@
-// Compares the server with a plain list of licences that's written from the spec's words.
+// Takes generated actions on both the server and a plain list of licences, and compares the two.
 import json
-import server/scenarios { Reply, TestClient, kill, start }
-import ./scenes { Sent, path_of, with_register }
+import random
+import server/scenarios { Reply, kill, start }
+import ./model { Held, Party, Query, client_of }
+import ./scenes { Register, Sent, with_register }
 
 with scenarios
 
 // The world is small, so that blocks often touch, overlap and tie.
-type Party = acme | bolt | staff
 type Small = Int where 0 <= it <= 3
 data Shape { first_step: Small, more_steps: Small, cell: Small, other_cell: Small }
+type Layout = single | beside(Shape) | pair | downlink_first
 type Flaw = sound | low_edge | high_edge | moved_downlink | wider_downlink
-data Draft { shape: Shape, is_paired: Bool, flaw: Flaw }
+data Draft { shape: Shape, layout: Layout, flaw: Flaw }
 
 type Action =
   | file(is_acme: Bool, draft: Draft, year: Small)
-  | amend(by: Party, which: Small, draft: Draft)
-  | revoke(which: Small)
+  | amend(by: Party, which: Small, draft: Draft, is_stale: Bool)
+  | move(which: Small, shape: Shape)  // An amendment that's only refused if the licence has ended.
+  | surrender(by: Party, which: Small)
+  | rule(by: Party, which: Small, status: Small?, year: Small?)
   | crash
 
-type Actions = List<Action> where it.size <= 10
+type Actions = List<Action> where it.size <= 16
 
+// Its cells may be repeated, or out of order.
 fn Shape.block(self) -> Sent {
   low_hz = 703 + 5 * @first_step
-  Sent {
-    low_hz,
-    high_hz: low_hz + 5 + 5 * @more_steps,
-    cells: Set.of([Int(@cell), @other_cell]).keys().sorted(),
-  }
+  Sent { low_hz, high_hz: low_hz + 5 + 5 * @more_steps, cells: [@cell, @other_cell] }
 }
 
 fn Draft.blocks(self) -> List<Sent> {
   var up = @shape.block()
   if @flaw is :low_edge { up.low_hz += 1 }
   if @flaw is :high_edge { up.high_hz += 1 }
-  if not @is_paired { return [up] }
+  if @layout is :single { return [up] }
+  if @layout is :beside(other) { return [other.block(), up] }
 
   up.link = "uplink"
   shift = if @flaw is :moved_downlink { 60 } else { 55 }
   var down = Sent { ..up, link: "downlink", low_hz: up.low_hz + shift, high_hz: up.high_hz + shift }
   if @flaw is :wider_downlink { down.high_hz += 5 }
-  [up, down]
+  if @layout is :downlink_first { [down, up] } else { [up, down] }
 }
 
 fn Draft.keeps_the_plan(self) -> Bool {
   match @flaw {
     :sound => true
     :low_edge | :high_edge => false
-    :moved_downlink | :wider_downlink => not @is_paired
+    :moved_downlink | :wider_downlink => not is_pair(@blocks())
   }
 }
 
-// Looks for a whole hertz, and a cell, that are in both.
-fn overlap(a: Sent, b: Sent) -> Bool {
-  hertz = List.filled_by(a.high_hz - a.low_hz, i => a.low_hz + i)
-  hertz.any(hz => b.low_hz <= hz < b.high_hz) and a.cells.any(cell => b.cells.has(cell))
+fn is_pair(blocks: [Sent]) -> Bool { blocks[0].link != "unpaired" }
+fn date_in(year: Small) -> Text { "{2026 + year}-01-01" }
+
+fn in_any_order(blocks: [Sent]) -> List<Sent> { blocks.sorted_by(each => json.encode(each)) }
+
+fn as_kept(blocks: [Sent]) -> List<Sent> {
+  in_any_order(blocks.map(each => Sent { ..each, cells: Set.of(each.cells).keys().sorted() }))
 }
 
-data Held { holder: Party, latest: Reply, blocks: List<Sent>, year: Int, is_active: Bool = true }
-
-// Low edge, high edge and cells, and then the licence's number and year, or "" and 0 for a rival's.
-type Seen = (Int, Int, Text, Text, Int)
-
-fn expected(model: [Held], viewer: Party, wanted: Sent, last_year: Int?) -> List<Seen> {
-  var seen = List<Seen>()
-  for held in model {
-    sees_all = viewer is :staff or viewer == held.holder
-    if not sees_all and not held.is_active { continue }
-    if last_year is some(last) and not (sees_all and held.year <= last) { continue }
-    (number, year) = if sees_all { (held.latest.text_at("number"), held.year) } else { ("", 0) }
-    for each in held.blocks.filter(each => overlap(each, wanted)) {
-      seen.push((each.low_hz, each.high_hz, json.encode(each.cells), number, year))
-    }
-  }
-
-  seen.sorted()
+fn licence_in(reply: Reply) -> Held {
+  shown = json.decode_strict<Held>(reply.body)
+  Held { ..shown, blocks: in_any_order(shown.blocks) }
 }
 
-// Reads every page, and checks each page's total and the order across pages.
-fn found(client: TestClient, wanted: Sent, last_year: Int?) -> List<Seen> {
-  cells = wanted.cells.map(cell => "&cell={cell}").join("")
-  var path = "/blocks?limit=2&sort=-high_hz&low_hz={wanted.low_hz}&high_hz={wanted.high_hz}{cells}"
-  if last_year is some(last) { path.add("&expires_to={last}-01-01") }
-
-  var seen = List<Seen>(), totals = List<Int>(), after = ""
-  loop {
-    page = json.parse(client.get("{path}&after={after}").body)
-    totals.push(page.at("total").int())
-    for item in page.at("items").items() {
-      expiry = item.at("expires_on").opt_text() else "0000"
-      seen.push(
-        (
-          item.at("low_hz").int(),
-          item.at("high_hz").int(),
-          item.at("cells").json(),
-          item.at("licence").opt_text() else "",
-          expiry[..4].to_int() else panic("a date begins with its year"),
-        )
-      )
-    }
-
-    after = page.at("next").opt_text() else break
-  }
-
-  expect totals.all(total => total == seen.size) and seen.map(each => -each.1).is_sorted()
-  seen.sorted()
+// Returns the status that refuses `by` a change that only an active licence's holder may make.
+fn holder_refusal(held: Held, by: Party) -> Int? {
+  if by is :staff { return 403 }
+  if by.name != held.holder { return 404 }
+  if held.status != "active" { return 409 }
+  none
 }
 
-fn take_action(action: Action, clients: [TestClient], edit model: List<Held>) {
+fn amend(people: Register, edit held: Held, by: Party, draft: Draft, is_stale: Bool) {
+  revision = if is_stale { held.revision - 1 } else { held.revision }
+  body = json.object().put("revision", revision).put("blocks", draft.blocks()).finish()
+  reply = client_of(people, by).put("/licences/{held.number}/blocks", body)
+  is_lawful = draft.keeps_the_plan() and is_pair(draft.blocks()) == is_pair(held.blocks)
+  status = holder_refusal(held, by) else if is_stale { 409 } else if is_lawful { 200 } else { 422 }
+  expect reply.status() == status
+  if status != 200 { return }
+
+  held.blocks = as_kept(draft.blocks())
+  held.revision += 1
+  expect licence_in(reply) == held
+}
+
+fn take_action(people: Register, edit register: List<Held>, action: Action) {
+  count = register.size
   match action {
     :file(is_acme, draft, year) => {
       holder = if is_acme { Party.acme } else { :bolt }
-      reply = scenes.file(clients[Int(holder)], draft.blocks(), "{2026 + year}-01-01")
+      reply = scenes.file(client_of(people, holder), draft.blocks(), date_in(year))
       expect reply.status() == if draft.keeps_the_plan() { 201 } else { 422 }
-      if draft.keeps_the_plan() {
-        model.push(Held { holder, latest: reply, blocks: draft.blocks(), year: 2026 + year })
-      }
+      if not draft.keeps_the_plan() { return }
+
+      register.push(Held {
+        number: reply.text_at("number"),
+        holder: holder.name,
+        status: "active",
+        expires_on: date_in(year),
+        revision: 1,
+        blocks: as_kept(draft.blocks()),
+      })
+
+      expect licence_in(reply) == register[count]
     }
-    :amend(party, which, draft) => {
-      edit held = model.get(which) else return
-      reply = scenes.amend(clients[Int(party)], held.latest, draft.blocks())
-      is_allowed = party == held.holder
-        and held.is_active
-        and draft.keeps_the_plan()
-        and draft.blocks().size == held.blocks.size
-      expect if is_allowed {
-        reply.status() == 200
-      } else {
-        reply.status() is 403 | 404 | 409 | 422
+    :amend(party, which, draft, is_stale) =>
+      amend(people, edit register[which % count], party, draft, is_stale)
+    :move(which, shape) => {
+      edit held = register[which % count]
+      holder = Party.from_name(held.holder) else panic("a holder is one of the parties")
+      layout = if is_pair(held.blocks) { Layout.pair } else { :single }
+      amend(people, edit held, holder, Draft { shape, layout, flaw: :sound }, is_stale: false)
+    }
+    :surrender(party, which) => {
+      edit held = register[which % count]
+      reply = client_of(people, party).post("/licences/{held.number}/surrender", "")
+      expect reply.status() == (holder_refusal(held, party) else 200)
+      if reply.status() != 200 { return }
+
+      held.status = "surrendered"
+      held.revision += 1
+      expect licence_in(reply) == held
+    }
+    :rule(party, which, status, year) => {
+      edit held = register[which % count]
+      var ruled = Held { ..held, revision: held.revision + 1 }, body = json.object()
+      if status is some(at) {
+        ruled.status = model.statuses[at]
+        body = body.put("status", ruled.status)
       }
 
-      if is_allowed {
-        held = Held { ..held, latest: reply, blocks: draft.blocks() }
+      if year is some(at) {
+        ruled.expires_on = date_in(at)
+        body = body.put("expires_on", ruled.expires_on)
       }
-    }
-    :revoke(which) => {
-      edit held = model.get(which) else return
-      held.latest = clients[Int(Party.staff)].patch(path_of(held.latest), `{"status":"revoked"}`)
-      held.is_active = false
+
+      reply = client_of(people, party).patch("/licences/{held.number}", body.finish())
+      expect reply.status() == if party is :staff { 200 } else { 403 }
+      if party is not :staff { return }
+
+      held = ruled
+      expect licence_in(reply) == held
     }
     :crash => {
       kill()
@@ -150,24 +158,36 @@ test "the server agrees with a plain list of licences" (
   actions: Actions,
   probe: Shape,
   year: Small,
+  seed: u64,
 ) {
   set_time_limit(10m)
   with_register(people => {
-    clients = [people.acme, people.bolt, people.admin]
-    var model = List<Held>()
+    var register = List<Held>()
     for i, shape in first {
-      draft = Draft { shape, is_paired: i == 0, flaw: :sound }
-      take_action(:file(is_acme: i != 1, draft: draft, year: i), clients, edit model)
+      draft = Draft { shape, layout: if i == 0 { :pair } else { :single }, flaw: :sound }
+      take_action(people, edit register, :file(is_acme: i != 1, draft: draft, year: i))
     }
 
-    for action in actions { take_action(action, clients, edit model) }
+    for action in actions { take_action(people, edit register, action) }
 
+    // A refused action has left its licence alone, and no action has touched another.
+    for held in register {
+      expect licence_in(people.admin.get("/licences/{held.number}")) == held
+    }
+
+    var rng = random.new(seed)
+    sort: List<model.Order> = [model.Order { key: :high_hz, is_descending: true }]
     for viewer in Party.all {
       for wanted in [probe.block(), scenes.span(700, 800, [0, 1, 2, 3])] {
-        for last_year in [none, some(2026 + year)] {
-          expect found(clients[Int(viewer)], wanted, last_year)
-            == expected(model, viewer, wanted, last_year)
+        for expires_to in [none, some(date_in(year))] {
+          Sent { low_hz, high_hz, cells, .. } = wanted
+          query = Query { low_hz, high_hz, cells, expires_to, sort, limit: 2 }
+          model.check_search(people, viewer, register, query)
         }
+      }
+
+      for _ in 0..4 {
+        model.check_search(people, viewer, register, model.draw_query(edit rng, register))
       }
     }
   })

@@ -1,6 +1,7 @@
 // A plain list of licences, and what a search of it should find. It's written from the spec's
 // words, and shares no code with the server.
 import json { Json }
+import random
 import server/scenarios { TestClient }
 import ./scenes { Sent }
 
@@ -60,6 +61,40 @@ pub fn Query.path(self) -> Text {
   }
 
   path
+}
+
+// Draws a search of a register whose blocks are near 703 to 803, with cells from 0 to 3. Each
+// condition is usually left out, so that most searches find something.
+pub fn draw_query(edit rng: random.Rng, register: [Held]) -> Query {
+  var query = Query { limit: draw(edit rng, [1, 2, 3, 100]) }
+
+  // These are on the raster, or one hertz to either side of it.
+  low_hz = draw(edit rng, [697, 752]) + 5 * rng.below(6) + rng.below(3)
+  if rng.below(3) == 0 { query.low_hz = low_hz }
+  if rng.below(3) == 0 {
+    query.high_hz = low_hz + draw(edit rng, [1, 4, 5, 6, 10, 60])
+  }
+
+  // The server has one form of SQL for up to 32 cells, and another for more.
+  count = draw(edit rng, [0, 0, 1, 2, 32, 33, 33, 1_000])
+  query.cells = List.filled_by(count, i => if i < 2 { rng.below(5) } else { 100 + i })
+  rng.shuffle(edit query.cells)
+
+  for _ in 0..draw(edit rng, [0, 0, 0, 1, 3]) { query.statuses.push(draw(edit rng, statuses)) }
+  days: List<Text> = ["2026-01-01", "2026-12-31", "2027-01-01", "2028-01-01", "2028-01-02"]
+  if rng.below(6) == 0 { query.expires_from = draw(edit rng, days) }
+  if rng.below(6) == 0 { query.expires_to = draw(edit rng, days) }
+  if rng.below(6) == 0 { query.holder = draw(edit rng, register).holder }
+  if rng.below(6) == 0 { query.licence = draw(edit rng, register).number }
+  for _ in 0..rng.below(4) {
+    query.sort.push(Order { key: draw(edit rng, Key.all), is_descending: rng.below(2) == 0 })
+  }
+
+  query
+}
+
+fn draw<T: Copy + Owned>(edit rng: random.Rng, choices: [T]) -> T {
+  choices[rng.below(choices.size)]
 }
 
 // A block as a search shows it.

@@ -1,3 +1,4 @@
+import random
 import server/scenarios { Reply, TestClient, anonymous, day, kill, start, wait }
 import ./model { Key, Order, Party, Query }
 import ./scenes { pair, path_of, signed_in, span, with_register }
@@ -124,6 +125,18 @@ test "a second sort key orders the ties of the first, across pages" {
         ]
         model.check_search(people, :bolt, register, Query { sort, limit: 1 })
       }
+    }
+  })
+}
+
+test "searches that mix conditions, sorts and page sizes agree with a plain list" {
+  set_time_limit(5m)
+  viewer = each(Party.all)
+  with_register(people => {
+    register = model.fill(people)
+    var rng = random.new(u64(Int(viewer)))
+    for _ in 0..150 {
+      model.check_search(people, viewer, register, model.draw_query(edit rng, register))
     }
   })
 }
