@@ -1,7 +1,10 @@
 // These look for a way in which one operator can learn about or change another's holdings.
+import random
 import server/access_test { Customer }
 import server/scenarios { Reply, TestClient }
+import server/test_db
 import server/two_worlds
+import ./model
 import ./scenes { password_of, path_of, signed_in, span, with_server }
 
 with scenarios
@@ -28,6 +31,14 @@ const searches: List<Text> = [
   "cell=1&low_hz=705",
 ]
 
+// Returns searches for each of the licences, and with a list of cells that's long enough to be
+// hashed.
+fn searches_naming(licences: [Reply]) -> List<Text> {
+  cells = List.filled_by(40, cell => "cell={cell}").join("&")
+  licences.map(licence => "licence={licence.text_at("number")}")
+    + ["holder=cora", cells, "{cells}&sort=-expires_on", "{cells}&expires_to=2035-01-01"]
+}
+
 // Returns each search at every page size, so that each row's cursor is compared too.
 fn search_paths() -> List<Text> {
   searches.flat_map(query => List.filled_by(5, i => "/blocks?limit={i + 1}&{query}"))
@@ -38,11 +49,28 @@ const account_writes: [Str] = [
   "POST /login", "POST /logout", "PUT /password", "POST /keys", "DELETE /keys/:id",
 ]
 
+const other_writes: [Str] = [
+  "POST /licences",
+  "PUT /licences/:number/blocks",
+  "POST /licences/:number/surrender",
+  "PATCH /licences/:number",
+  "PUT /plan",
+  "POST /operators",
+  "POST /accounts",
+  "POST /accounts/:id/disable",
+]
+
+// These are tried apart, because all of a scene's pages would be read again for each route that
+// writes.
+type Probe = every_route | every_page
+
 // The scene is played twice, and Bolt has to be sent the same bytes each time.
 fn bolt_cannot_tell(
   first: fn(scenes.Register, TestClient) -> Reply,
   second: fn(scenes.Register, TestClient) -> Reply,
 ) {
+  probe = each(Probe.all)
+  skipped = if probe is :every_route { copy account_writes } else { account_writes + other_writes }
   two_worlds.run(with_plan, worlds => {
     admin = signed_in("admin")
     people = scenes.Register {
@@ -53,16 +81,21 @@ fn bolt_cannot_tell(
 
     cora = scenes.add_operator(admin, "cora")
     own = scenes.file(people.bolt, [span(703, 708)], "2035-01-01")
-    _ = scenes.file(people.acme, [span(703, 713), span(758, 768)], "2035-01-01")
-    _ = worlds.secretly_either(
+    known = scenes.file(people.acme, [span(703, 713), span(758, 768)], "2035-01-01")
+    secret = worlds.secretly_either(
       admin,
       [people.bolt],
       () => first(people, cora),
       () => second(people, cora),
     )
     expect scenes.amend(people.bolt, own, [span(703, 713)]).status() == 200
-    worlds.also_get(search_paths())
-  }, except: account_writes)
+    match probe {
+      :every_route => worlds.also_get(search_paths())
+      :every_page => for query in searches + searches_naming([own, known, secret]) {
+        _ = scenes.all_pages(people.bolt, "/blocks?limit=1&{query}")
+      }
+    }
+  }, except: skipped)
 }
 
 test "a rival can't tell a block's holder, expiry or pairing" {
@@ -82,6 +115,84 @@ test "a rival can't tell that an ended licence ever existed" {
     ),
     (people, _) => people.admin.get("/plan"),
   )
+}
+
+// The two worlds above draw the same random numbers, so their licences have the same numbers. This
+// changes those too. Each of Acme's active blocks moves to a licence of its own, with another
+// number and expiry, and about half go to Cora. Its ended licences are wiped out.
+fn disguise_acme(salt: Str) -> List<Sql> {
+  [
+    """
+      insert into licence (id, holder, plan_id, status, expires_on, revision)
+      select 'L-' || left(md5({salt} || block.id), 24),
+        case when md5(block.id || {salt}) < '8' then 'tenant:acme' else 'tenant:cora' end,
+        plan_id, status, date '2025-06-01' + 7 * get_byte(sha256(({salt} || block.id)::bytea), 0), 9
+      from block join licence on licence.id = block.licence_id
+      where block.holder = 'tenant:acme' and status = 'active'
+      """,
+    """
+      update block set holder = licence.holder, licence_id = licence.id, link = 'unpaired'
+      from licence where licence.id = 'L-' || left(md5({salt} || block.id), 24)
+      """,
+    """
+      delete from block
+      where licence_id in (select id from licence where holder = 'tenant:acme' and revision <> 9)
+      """,
+    "delete from licence where holder = 'tenant:acme' and revision <> 9",
+  ]
+}
+
+// Returns each page of each search, exactly as it's sent.
+fn answers(client: TestClient, queries: [model.Query]) -> List<List<Text>> {
+  queries.map(query => scenes.all_pages(client, query.path()).map(page => page.body))
+}
+
+test "no page of a search changes when rivals' holders, numbers and expiry dates do" {
+  set_time_limit(5m)
+  seed = each(0..3)
+  scenes.with_register(people => {
+    _ = scenes.add_operator(people.admin, "cora")
+    register = model.fill(people)
+    var queries = register.map(held => model.Query { licence: held.number, limit: 1 })
+    for key in model.Key.all {
+      for is_descending in [false, true] {
+        queries.push(model.Query { sort: [model.Order { key, is_descending }], limit: 1 })
+      }
+    }
+
+    var rng = random.new(u64(seed))
+    for _ in 0..60 { queries.push(model.draw_query(edit rng, register)) }
+
+    before = answers(people.bolt, queries)
+    seen_by_staff = people.admin.get("/blocks").body
+    with db.Pool = db.new_pool(), db.Db = test_db.of_scene() {
+      for statement in disguise_acme("{seed}") { expect db.execute(db.unchecked(statement)) > 0 }
+    }
+
+    expect people.admin.get("/blocks").body != seen_by_staff
+    for i, after in answers(people.bolt, queries) {
+      expect (queries[i].path(), after) == (queries[i].path(), before[i])
+    }
+  })
+}
+
+// A cursor shows a block's id, so that mustn't come from its licence, or from when it was filed.
+test "a block's id says nothing of its licence" {
+  scenes.with_register(people => {
+    filed = scenes.file(people.acme, List.filled_by(20, i => span(703, 708, [i])))
+    ids = test_db.rows("select id from block order by cell_numbers")
+      .map(row => row[0] else panic("it's a key"))
+    expect ids.size == 20 and not ids.is_sorted()
+
+    // No eight characters in a row are in any other id, or in the licence's number or holder.
+    names = ids + [filed.text_at("number"), "tenant:acme", filed.text_at("expires_on")]
+    for id in ids {
+      expect id.size == 24
+      for at in 0..=16 {
+        expect names.count(name => name.contains(id[at..at + 8])) == 1
+      }
+    }
+  })
 }
 
 fn set_up_operator(name: Str) -> Customer {
@@ -104,7 +215,7 @@ test "each route keeps operators apart" {
   set_time_limit(15m)
   access_test.run(with_plan, set_up_operator, [
     :shared("GET /plan"),
-    // It's meant to show rivals' spans. The two tests above check that it shows nothing more.
+    // It's meant to show rivals' spans. The tests above check that it shows nothing more.
     :shared_reply("GET /blocks"),
   ])
 }
