@@ -68,6 +68,19 @@ pub Reader is verbs.Caller<Text> {
 pub fn staff_reader(staff: Staff<Text>) -> Reader { Reader { who: :staff(staff) } }
 pub fn Operator.reader(self) -> Reader { Reader { who: :operator(self) } }
 
+// Whether the reader sees the licences of the operator that has this code.
+pub fn Reader.sees_in_full(self, code: Str) -> Bool {
+  match @who {
+    :staff(_) => true
+    :operator(operator) => operator.tenant.id == tenant_id(code)
+  }
+}
+
+// Whether the reader is an operator, and this code isn't its own.
+pub spec fn is_rival(reader: Reader, code: Str) -> Bool {
+  reader.who is :operator(operator) and operator.tenant.id.bytes != "tenant:".bytes + code.bytes
+}
+
 // ## The band plan
 
 pub type Plans {}

@@ -27,20 +27,43 @@ data Found is Json, Row {
   expires_on: Expiry?,
 }
 
+// `access.entries` has already left out a rival's details, which is what keeps them from the order,
+// the total and the cursor. This keeps them from the items even if that statement is wrong.
+fn Found.shown_to(self, reader: Reader) -> Found {
+  claim result.low_hz == @low_hz and result.high_hz == @high_hz and result.cells == @cells
+  claim if @holder is some(code) and not access.is_rival(reader, code) {
+    result == self
+  } else {
+    is_only_occupancy(result)
+  }
+
+  if @holder is some(code) and reader.sees_in_full(code) { return self }
+  Found { ..self, link: none, holder: none, licence: none, status: none, expires_on: none }
+}
+
+spec fn is_only_occupancy(found: Found) -> Bool {
+  // A new field won't compile until it's listed here. Decide then whether a rival may see it.
+  Found { low_hz: _, high_hz: _, cells: _, link, holder, licence, status, expires_on } = found
+  link is none and holder is none and licence is none and status is none and expires_on is none
+}
+
 // `total` counts the blocks on all pages, and `next` is the `after` of the next page.
 data Results is Json { items: List<Found>, total: Int, next: Text? }
 
 fn find_blocks(reader: Reader, edit tx: Tx, search: Search, paging: owned.Wanted<100>) -> Results {
+  // Whatever the database returns, a block has details only if it names a holder who isn't a rival.
+  claim if succeeds {
+    every item in result.items {
+      is_only_occupancy(item) or item.holder is some(code) and not access.is_rival(reader, code)
+    }
+  }
+
   var entries = access.entries(reader)
   if not search.cell.is_empty() { entries = entries.where(shares_a_cell(search.cell)) }
   query = db_query.build("blocks", search.filter(), search.order(), _ => describe(entries))
   page = query.page_in<Found>(edit tx, paging.page())
   Results {
-    items: page.items.map(found => if found.licence is none {
-      Found { ..found, status: none }
-    } else {
-      found
-    }),
+    items: page.items.map(found => found.shown_to(reader)),
     total: row.required(tx.one<Int>(query.select_count())),
     next: page.next,
   }
