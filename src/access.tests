@@ -1,6 +1,7 @@
 // These look for a way in which one operator can learn about or change another's holdings.
 import random
 import server/access_test { Customer }
+import server/request_search
 import server/scenarios { Reply, TestClient }
 import server/test_db
 import server/two_worlds
@@ -218,4 +219,12 @@ test "each route keeps operators apart" {
     // It's meant to show rivals' spans. The tests above check that it shows nothing more.
     :shared_reply("GET /blocks"),
   ])
+}
+
+// A 500 here would mean that a route lacks a refusal, and left it to the check on saving.
+test "no generated request gets a 500" {
+  set_time_limit(15m)
+
+  // A generated seed would make this take half an hour.
+  request_search.run(with_plan, each(1, 2), set_up_operator)
 }

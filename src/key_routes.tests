@@ -1,4 +1,4 @@
-import server/scenarios
+import server/scenarios { day, kill, start, wait }
 import ./scenes { password_of, path_of, script_with, span, with_register }
 
 with scenarios
@@ -39,5 +39,33 @@ test "a key outlasts the account that made it" {
     expect people.admin.post("/accounts/{key.text_at("creator")}/disable", "").status() == 204
     expect people.acme.get("/blocks").status() == 401
     expect script_with(key).get("/blocks").status() == 200
+  })
+}
+
+test "a key outlasts its maker's password, and doesn't expire" {
+  with_register(people => {
+    script = script_with(scenes.add_key(people.acme, password_of("acme")))
+    change = `{"password":"the password of acme","new_password":"a better password"}`
+    expect people.acme.put("/password", change).status() == 200
+    kill()
+    wait(day * 800)
+    start([])
+
+    path = path_of(scenes.file(script, [span(703, 708)]))
+    expect script.post("{path}/surrender", "").text_at("status") == "surrendered"
+  })
+}
+
+test "any of an operator's people can amend its licences and revoke its keys, and a key can't" {
+  with_register(people => {
+    filed = scenes.file(people.acme, [span(703, 708)])
+    key = scenes.add_key(people.acme, password_of("acme"))
+    expect script_with(key).delete("/keys/{key.text_at("id")}").status() == 401
+
+    expect scenes.add_account(people.admin, "ann", "acme").status() == 201
+    ann = scenes.signed_in("ann")
+    expect scenes.amend(ann, filed, [span(713, 718)]).status() == 200
+    expect ann.delete("/keys/{key.text_at("id")}").status() == 204
+    expect script_with(key).get("/blocks").status() == 401
   })
 }

@@ -39,3 +39,14 @@ test "a disabled account is logged out, and staff can't disable the admin" {
     expect ann.get("/accounts").status() == 401
   })
 }
+
+test "any of the staff can add staff, but only the admin can disable them" {
+  with_server(() => {
+    admin = signed_in("admin")
+    expect scenes.add_account(admin, "ann", none).status() == 201
+    ann = signed_in("ann")
+    path = "/accounts/{scenes.add_account(ann, "bo", none).text_at("id")}/disable"
+    expect ann.post(path, "").status() == 403 and signed_in("bo").get("/accounts").status() == 200
+    expect admin.post(path, "").status() == 204
+  })
+}
