@@ -23,6 +23,8 @@
 4. A rival never learns my name, licence numbers or expiry dates from a search: not from its rows,
    its counts, its order or its pages.
 5. Nobody but me amends my blocks, and an amendment is saved whole or not at all.
+6. Once my filing or amendment is accepted, my licence holds exactly the blocks and cells that I sent.
+7. Only staff change a licence's expiry, or bring it back once it has ended.
 
 ## Other rules
 - The raster runs below the origin as well as above it.
@@ -35,9 +37,11 @@
 - A search for a range of no width is refused, because an empty answer would make it look free.
 - In a sort by a licence's details, rivals' blocks are tied, and come last, or first if it's
   descending. Their status counts as `active`. Remaining ties are in a random but stable order.
+- A block that an amendment sends again unchanged keeps its place among those ties.
 - All of an operator's people have the same rights. Its keys can file, amend, surrender and read,
   but can't manage keys.
-- A key works until one of the operator's people revokes it, even if its maker has been disabled.
+- A key works until one of the operator's people revokes it, even if its maker has been disabled or
+  has changed their password. An operator may have 1,000 keys.
 - Staff can't file or amend for an operator. Any of them can add staff, but only the first admin can
   disable staff.
 - There's no password reset. Staff disable the account, and add another.

@@ -7,7 +7,8 @@ the open questions and the finer rules.
 
 ## Running it
 Build it with `stet build`, and set `DATABASE_URL` to a database on Postgres 14 or later. It creates
-its tables and the first staff account, and listens on 127.0.0.1:8080 unless you set `HOST` or `PORT`.
+its tables, their triggers and the first staff account, and listens on 127.0.0.1:8080 unless you set
+`HOST` or `PORT`.
 
     ADMIN_NAME=admin ADMIN_PASSWORD='a long admin password' tmp/main
 
@@ -68,20 +69,50 @@ Frequencies are whole hertz, up to 3,000 GHz. An operator may have 100,000 licen
 blocks and a block 10,000 cells, in a request of up to 2 MB. A search may name 1,000 cells.
 
 ## How sure it is
-Proved:
+### Proved
+Filing and changing a licence:
 - The plan's check accepts a licence's blocks exactly when there's at least one, every edge is on the
   raster, and they're either all unpaired, or one uplink and one downlink. That downlink is the
   uplink moved up by the duplex gap, and shares no frequency with it.
-- No filing, amendment, surrender or staff ruling takes a licence that keeps those rules to one that
-  doesn't. None deletes a licence, or pairs or unpairs it, and each raises its revision by one.
-- An amendment succeeds only if it names the current revision. A staff ruling leaves the blocks alone.
-- A search's frequency condition holds of a block exactly when they share a span of nonzero width.
-  Turning that condition into SQL is only tested.
+- A filing under a new number is accepted exactly when its blocks pass that check. The licence is
+  then active, with the expiry that was sent.
+- An amendment is accepted exactly when the licence is active, the revision is the current one, and
+  the new blocks pass the check and don't pair or unpair it. It leaves the status and expiry alone.
+- After either, the licence holds just the blocks that were sent, with the same links, edges and
+  cells. Each cell is there once, in order.
+- A surrender is accepted exactly when the licence is active, and changes only its status and
+  revision. A staff ruling changes only the fields that it names, and the revision.
+- For every route, including any that's added later:
+  - No change takes a licence that keeps the plan's rules to one that doesn't. None deletes a
+    licence, or pairs or unpairs it, and each raises its revision by one.
+  - An operator can't change an expiry once it's filed, or change a licence that has ended.
+  - Staff can't file a licence, or change its blocks.
 
-The plan's rules are also checked on every save. Loading, locking and saving a licence are only
-tested, and so are these:
-- Matching by cell, status, expiry, holder and number, and sorting, counting and paging.
-- A search tells an operator nothing of a rival's holder, licence numbers or expiry. How long a
-  search takes isn't covered.
+These are about a licence once it's loaded, and up to where it's saved. A request can be refused
+before that, for its caller, size or form, for the quota, or because there's no plan. That a valid
+request gets through is only tested.
+
+Searching:
+- A search's filter passes a block exactly when they share a span of nonzero width, and it meets
+  each condition on status, expiry, holder and number. A block that lacks one of those last three,
+  as a rival's does, meets no condition on it. Cells aren't in the filter, so matching them is only
+  tested, and so is turning the filter into SQL.
+- Whatever rows the database returns, an operator is shown a block's link, holder, number, status
+  and expiry only if the row names that operator as its holder. This covers what each item shows. It
+  doesn't cover which items are found, their order, `total` or `next`, which the SQL decides.
+
+### Checked
+- On every save, the plan's rules are checked again, and the licence is read back and compared.
+- The database refuses to edit the plan's row, or to delete it once a licence refers to it.
+- The compiler allows only four functions to send writes of their own. One saves licences, and the
+  others save the plan, operators and accounts.
+
+### Only tested
+- Finding, sorting, counting and paging agree with a plain list of licences. That's tried for each
+  sort key in both directions, a block at a time, and for generated searches with up to 1,000 cells.
+- Which blocks a search finds, their order, `total` and `next` tell an operator nothing of a rival's
+  holder, licence numbers or expiry. The tests change those, and compare every page byte for byte.
+  How long a search takes isn't covered.
 - An operator can't read or change a rival's licence, and sessions and keys end when they should.
-- The blocks that are saved are the ones that were filed, even with retries and racing scripts.
+- Reading requests, writing replies, and loading, locking and saving a licence, even with retries,
+  restarts and racing scripts.
