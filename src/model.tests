@@ -63,8 +63,8 @@ pub fn Query.path(self) -> Text {
   path
 }
 
-// Draws a search of a register whose blocks are near 703 to 803, with cells from 0 to 3. Each
-// condition is usually left out, so that most searches find something.
+// Draws a search of a register whose blocks are near 703 to 803. Each condition is usually left
+// out, so that most searches find something.
 pub fn draw_query(edit rng: random.Rng, register: [Held]) -> Query {
   var query = Query { limit: draw(edit rng, [1, 2, 3, 100]) }
 
@@ -77,7 +77,13 @@ pub fn draw_query(edit rng: random.Rng, register: [Held]) -> Query {
 
   // The server has one form of SQL for up to 32 cells, and another for more.
   count = draw(edit rng, [0, 0, 1, 2, 32, 33, 33, 1_000])
-  query.cells = List.filled_by(count, i => if i < 2 { rng.below(5) } else { 100 + i })
+  in_use = register.flat_map(held => held.blocks.flat_map(each => each.cells))
+  query.cells = List.filled_by(count, i => if i < 2 and rng.below(5) > 0 {
+    draw(edit rng, in_use)
+  } else {
+    100 + i
+  })
+
   rng.shuffle(edit query.cells)
 
   for _ in 0..draw(edit rng, [0, 0, 0, 1, 3]) { query.statuses.push(draw(edit rng, statuses)) }
