@@ -1,80 +1,9 @@
 #!/usr/bin/env python3
 # Runs two copies of the built server on one database: scripts that file at the same time, the
 # largest filing and search that the limits allow, and a restart.
-import http.client
-import json
-import os
-import socket
-import subprocess
-import time
 from concurrent.futures import ThreadPoolExecutor
 
-PORTS = [int(os.environ["PORT"]), int(os.environ["PORT"]) + 1]
-PASSWORD = "a password for this test"
-MHZ = 1_000_000
-servers = []
-
-
-def start(port):
-    settings = {"PORT": str(port), "ADMIN_NAME": "admin", "ADMIN_PASSWORD": PASSWORD}
-    server = subprocess.Popen([os.environ["PROGRAM"]], env={**os.environ, **settings})
-    servers.append(server)
-    while server.poll() is None:
-        try:
-            socket.create_connection(("127.0.0.1", port)).close()
-            return
-        except ConnectionRefusedError:
-            time.sleep(0.05)
-    raise AssertionError("the server didn't start")
-
-
-def stop_all():
-    while servers:
-        server = servers.pop()
-        server.kill()
-        server.wait()
-
-
-def send(token, method, path, body=None, copy=0):
-    headers = {"Content-Type": "application/json"}
-    if token:
-        headers["Authorization"] = f"Bearer {token}"
-    connection = http.client.HTTPConnection("127.0.0.1", PORTS[copy % 2], timeout=60)
-    text = None if body is None else json.dumps(body, separators=(",", ":"))
-    connection.request(method, path, text, headers)
-    response = connection.getresponse()
-    reply = json.loads(response.read())
-    connection.close()
-    return response.status, reply
-
-
-def expect(wanted, *request, **options):
-    status, reply = send(*request, **options)
-    assert status == wanted, (request[1], request[2][:80], status, reply)
-    return reply
-
-
-def log_in(name):
-    return expect(200, None, "POST", "/login", {"name": name, "password": PASSWORD})["token"]
-
-
-def add_operator(admin, code):
-    """Returns a key for the operator's scripts."""
-    expect(201, admin, "POST", "/operators", {"code": code, "name": code.title()})
-    expect(201, admin, "POST", "/accounts", {"name": code, "password": PASSWORD, "operator": code})
-    return expect(201, log_in(code), "POST", "/keys", {"label": "tests", "password": PASSWORD})["key"]
-
-
-def block(low_mhz, cells, link="unpaired"):
-    return {"link": link, "low_hz": low_mhz * MHZ, "high_hz": (low_mhz + 5) * MHZ, "cells": list(cells)}
-
-
-def pair(low_mhz):
-    return [block(low_mhz, [1], "uplink"), block(low_mhz + 55, [1], "downlink")]
-
-
-def file(key, blocks, wanted=201, copy=0):
-    return expect(wanted, key, "POST", "/licences", {"expires_on": "2040-01-01", "blocks": blocks}, copy=copy)
+from harness import MHZ, PORTS, add_operator, block, expect, file, pair, send, set_plan, start, stop_all
 
 
 def race(keys):
@@ -115,8 +44,7 @@ def largest(holder, rival):
 try:
     for port in PORTS:
         start(port)
-    admin = log_in("admin")
-    expect(200, admin, "PUT", "/plan", {"origin_hz": 703 * MHZ, "step_hz": 5 * MHZ, "duplex_gap_hz": 55 * MHZ})
+    admin = set_plan()
     keys = [add_operator(admin, "acme"), add_operator(admin, "bolt")]
     race(keys)
     largest(*keys)
