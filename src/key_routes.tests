@@ -1,4 +1,5 @@
-import server/scenarios { day, kill, start, wait }
+import tasks
+import server/scenarios { checkpoint, day, kill, start, wait }
 import ./scenes { password_of, path_of, script_with, span, with_register }
 
 with scenarios
@@ -67,5 +68,43 @@ test "any of an operator's people can amend its licences and revoke its keys, an
     expect scenes.amend(ann, filed, [span(713, 718)]).status() == 200
     expect ann.delete("/keys/{key.text_at("id")}").status() == 204
     expect script_with(key).get("/blocks").status() == 401
+  })
+}
+
+type Ending = revoke_key | log_out | new_password | disable_account
+
+// The loser of a deadlock is run again, but against a caller who stays busy it can lose every time.
+test "however a busy caller's access is ended, that doesn't deadlock with its writes" {
+  set_time_limit(5m)
+  ending = each(Ending.all)
+  with_register(people => {
+    key = scenes.add_key(people.acme, password_of("acme"))
+    busy = if ending is :revoke_key { script_with(key) } else { copy people.acme }
+    (to_amend, to_surrender) =
+      (scenes.file(busy, [span(703, 708)]), scenes.file(busy, [span(703, 708)]))
+    since = checkpoint()
+    replies = simulate(only: [], () => tasks.map_index(4, i => match i {
+      0 => scenes.file(busy, [span(713, 718)])
+      1 => match ending {
+        :revoke_key => people.acme.delete("/keys/{key.text_at("id")}")
+        :log_out => people.acme.post("/logout", "")
+        :new_password => people.acme.put(
+          "/password",
+          `{"password":"the password of acme","new_password":"a better password"}`,
+        )
+        :disable_account => people.admin.post("/accounts/{key.text_at("creator")}/disable", "")
+      }
+      2 => scenes.amend(busy, to_amend, [span(713, 718)])
+      else => busy.post("{path_of(to_surrender)}/surrender", "")
+    }))
+
+    expect not since.was_logged("deadlock")
+    expect replies[1].status() == if ending is :new_password { 200 } else { 204 }
+    expect busy.get("/blocks").status() == 401
+
+    // Each write was either saved or refused for its caller.
+    for (i, saved) in [(0, 201), (2, 200), (3, 200)] {
+      expect replies[i].status() == saved or replies[i].status() == 401
+    }
   })
 }
