@@ -45,9 +45,24 @@ pub Operator is verbs.Caller<Text> {
 }
 
 fn operator_of(edit tx: Tx, caller: SignedIn<Text>) -> Operator {
+  Operator { caller, tenant: tenant_of(edit tx, caller, lock: true) }
+}
+
+fn tenant_of(edit tx: Tx, caller: SignedIn<Text>, lock: Bool) -> owned.Tenant {
   id = tx.one<Text>("select tenant from {Seats.rows_naming(caller.owner())}")
     else fail error.forbidden("Only an operator can do that.")
-  Operator { caller, tenant: Seats.admit_in(edit tx, caller.owner(), id).0 }
+  Seats.admit_in(edit tx, caller.owner(), id, lock).0
+}
+
+// One of an operator's people, who is revoking a key. This mustn't lock the operator. A key's
+// changes hold the key while they wait for that lock, so the two would deadlock.
+pub check Revoker { pub readonly tenant: owned.Tenant }
+
+pub Revoker is verbs.Caller<Text> {
+  checks = ["operator"]
+  fn admit(take by: SignedIn<Text>, _given: (), edit tx: Tx) -> Revoker {
+    Revoker { tenant: tenant_of(edit tx, by, lock: false) }
+  }
 }
 
 // Anyone who may read the register.

@@ -9,7 +9,7 @@ import server/members
 import server/members_sql
 import server/owned
 import server/verbs { Verbs }
-import ./access { Operator }
+import ./access { Operator, Revoker }
 import ./database { accounts }
 
 pub fn add_routes(edit router: http.Router<Text>) {
@@ -22,8 +22,8 @@ fn list_keys(operator: Operator, paging: owned.Wanted<100>) -> Page<api_keys_sql
   api_keys_sql.list(operator.tenant, paging.page(), members_sql.account_of)
 }
 
-fn revoke_key(operator: Operator, edit tx: Tx, id: Str) {
-  api_keys_sql.revoke(edit tx, operator.tenant, id)
+fn revoke_key(revoker: Revoker, edit tx: Tx, id: Str) {
+  api_keys_sql.revoke(edit tx, revoker.tenant, id)
 }
 
 data NewKey is Json { label: Text, password: Password }
