@@ -1,9 +1,10 @@
 #!/usr/bin/env python3
-# Times searches by cell, before and after the register gains blocks that cover wide areas.
+# A search by cell takes no longer once the register gains wide blocks that have none of its cells,
+# whoever asks, for however many cells, and whatever else would let Postgres choose another plan.
 import time
 from concurrent.futures import ThreadPoolExecutor
 
-from harness import PORTS, add_operator, block, expect, file, set_plan, start, stop_all
+from harness import MHZ, PORTS, add_operator, block, expect, file, set_plan, start, stop_all
 
 
 def seconds_for(token, query):
@@ -27,7 +28,12 @@ try:
     for key in keys:
         file(key, [block(708, [0])])
 
-    searches = [("bolt", keys[1], naming_cells(40))]
+    searches = [
+        (name, token, f"{rest}&{naming_cells(count)}")
+        for name, token in [("bolt", keys[1]), ("staff", admin)]
+        for count in [1, 2, 8, 32, 33, 200, 1_000]
+        for rest in ["limit=1", "sort=-expires_on", f"high_hz={709 * MHZ}", "status=active&sort=holder"]
+    ]
     before = [seconds_for(token, query) for _, token, query in searches]
 
     # No search asks for any of these cells.
