@@ -7,6 +7,7 @@ import server/api_keys_sql
 import server/auth
 import server/db { Tx }
 import server/db_group
+import server/declared
 import server/http { MaybeStaff, SignedIn, Staff }
 import server/members_sql
 import server/owned
@@ -272,4 +273,37 @@ fn rivals_occupancy(operator: Operator) -> sql.Rows<Occupancy> {
   Blocks.whole().any_owner_read<Occupancy>(
     "holder <> {operator.tenant.id} and licence_id in (select active.id from {active} active)"
   )
+}
+
+// ## Matching cells
+
+pub const sql_functions: List<declared.Allowed> = tables.views_and_functions(["wide_blocks_in"])
+
+// A block is wide if its cells take more than this as JSON, which Postgres knows without reading
+// them.
+const max_narrow_bytes = 256
+
+// A wide block's cells are never read, but looked up by `wide_blocks_in`. That sees everyone's
+// blocks, but here its ids only pick from the reader's entries.
+//
+// For a narrow block, `&&` can use the index of cells, but where Postgres chooses not to, it
+// compares every pair of cells. So a long list is hashed instead. `is true` keeps Postgres from
+// turning that into a join.
+pub fn shares_a_cell(wanted: [Cell]) -> sql.Where<Entry> {
+  tables.any_views_and_functions()
+  if wanted.size <= 32 {
+    return """
+      (octet_length(cells) <= {max_narrow_bytes} and cell_numbers && {wanted}::bigint[])
+        or id = any(array(select wide_blocks_in({wanted}::bigint[], {max_narrow_bytes})))
+      """
+  }
+
+  """
+    case when octet_length(cells) <= {max_narrow_bytes}
+      then exists (
+        select 1 from (select unnest(entry.cell_numbers) as cell) held
+        where (held.cell in (select unnest({wanted}::bigint[]))) is true)
+      else id in (select wide_blocks_in({wanted}::bigint[], {max_narrow_bytes}))
+    end
+    """
 }

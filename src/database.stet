@@ -7,6 +7,7 @@ import server/idempotency_sql
 import server/members_sql
 import server/owned
 import server/session_sql
+import ./access
 
 pub const accounts: members_sql.Accounts = members_sql.Accounts {}
 
@@ -80,5 +81,22 @@ pub Migrations is db.Schema {
     // A licence's foreign key stops its plan from being deleted, and this stops it from being
     // edited. Either could leave blocks off the raster.
     db_rules.on_update("plan_is_never_edited", "band_plan", "false"),
+    // Postgres prices `&&` as if arrays were short, so it often skips the index of cells and reads
+    // them all. Here the index is its only choice. It's slow with many keys, so it gets 32 at a
+    // time. A result that outgrew `work_mem` would be checked against the cells after all.
+    db.step(
+      "create_wide_blocks_in",
+      """
+        create function wide_blocks_in(wanted bigint[], over_bytes bigint) returns setof text
+          language sql stable set enable_seqscan = off set jit = off set work_mem = '64MB'
+          begin atomic
+            select id from generate_series(1, cardinality(wanted), 32) first
+            join block on cell_numbers && wanted[first : first + 31]
+            where octet_length(cells) > over_bytes;
+          end
+        """,
+    ).ignorable(),
   ]
+
+  plain = access.sql_functions
 }

@@ -239,12 +239,23 @@ pub fn fill(people: scenes.Register) -> List<Held> {
       count += 1
     }
 
-    filed = scenes.file(client_of(people, holder), blocks, expires_on)
-    ruling = json.object().put("status", status).finish()
-    expect people.admin.patch(scenes.path_of(filed), ruling).status() == 200
-    number = filed.text_at("number")
-    register.push(Held { number, holder: holder.name, status, expires_on, revision: 2, blocks })
+    register.push(add_licence(people, holder, blocks, expires_on, status))
   }
 
   register
+}
+
+// Files a licence, and has staff set its status.
+pub fn add_licence(
+  people: scenes.Register,
+  holder: Party,
+  blocks: [Sent],
+  expires_on: Str,
+  status: Str,
+) -> Held {
+  filed = scenes.file(client_of(people, holder), blocks, expires_on)
+  ruling = json.object().put("status", status).finish()
+  expect people.admin.patch(scenes.path_of(filed), ruling).status() == 200
+  number = filed.text_at("number")
+  Held { number, holder: holder.name, status, expires_on, revision: 2, blocks }
 }

@@ -9,7 +9,7 @@ import server/owned
 import server/row
 import server/verbs { Verbs }
 import ./access { Entry, Reader }
-import ./block { Cell, Cells, Hertz, Link }
+import ./block { Cells, Hertz, Link }
 import ./holding { Expiry, Status }
 import ./search { Search }
 
@@ -59,7 +59,7 @@ fn find_blocks(reader: Reader, edit tx: Tx, search: Search, paging: owned.Wanted
   }
 
   var entries = access.entries(reader)
-  if not search.cell.is_empty() { entries = entries.where(shares_a_cell(search.cell)) }
+  if not search.cell.is_empty() { entries = entries.where(access.shares_a_cell(search.cell)) }
   query = db_query.build("blocks", search.filter(), search.order(), _ => describe(entries))
   page = query.page_in<Found>(edit tx, paging.page())
   Results {
@@ -67,17 +67,6 @@ fn find_blocks(reader: Reader, edit tx: Tx, search: Search, paging: owned.Wanted
     total: row.required(tx.one<Int>(query.select_count())),
     next: page.next,
   }
-}
-
-// `&&` can use the index of cells, but where Postgres chooses not to, it compares every pair of
-// cells. So a long list is hashed instead. `is true` keeps Postgres from turning that into a join.
-fn shares_a_cell(wanted: [Cell]) -> sql.Where<Entry> {
-  if wanted.size <= 32 { return "cell_numbers && {wanted}::bigint[]" }
-  """
-    exists (
-      select 1 from (select unnest(entry.cell_numbers) as cell) held
-      where (held.cell in (select unnest({wanted}::bigint[]))) is true)
-    """
 }
 
 // The entries are already only what the caller may see, so they need no rule.

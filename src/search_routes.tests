@@ -47,6 +47,34 @@ test "a long list of cells finds the same blocks as a short one" {
   })
 }
 
+test "wide blocks are found as narrow ones are, wherever their cell is in the list" {
+  set_time_limit(5m)
+  viewer = each(Party.all)
+  with_register(people => {
+    // As JSON, these cells take 3, 255, 256, 257 and 2,503 bytes.
+    more = List.filled_by(500, i => 5_000 + i)
+    blocks = [
+      span(703, 708, [1]),
+      span(703, 708, [100] + more[..50]),
+      span(708, 713, [1_000] + more[..50]),
+      span(708, 713, more[..50] + [10_000]),
+      span(713, 718, [1] + more),
+    ]
+    var register = List<model.Held>()
+    for status in ["active", "revoked"] {
+      register.push(model.add_licence(people, :acme, blocks, "2040-01-01", status))
+    }
+
+    for cell in [1, 100, 1_000, 10_000, 5_049, 5_499, 5_500] {
+      for (count, at) in [(1, 0), (32, 31), (33, 0), (33, 31), (33, 32), (65, 64), (1_000, 999)] {
+        cells = List.filled_by(count, i => if i == at { cell } else { 20_000 + i })
+        model.check_search(people, viewer, register, Query { cells, limit: 3 })
+        model.check_search(people, viewer, register, Query { cells, high_hz: 708 })
+      }
+    }
+  })
+}
+
 test "a rival sees a span and its cells, and the holder and staff see it all" {
   with_register(people => {
     number = scenes.file(people.acme, pair(703, 758)).text_at("number")

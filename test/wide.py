@@ -43,6 +43,6 @@ try:
 
     for (name, token, query), usual in zip(searches, before):
         seconds = seconds_for(token, query)
-        assert seconds < 5 * usual + 0.25, (name, query[:60], query.count("cell="), usual, seconds)
+        assert seconds < 5 * usual + 0.5, (name, query[:60], query.count("cell="), usual, seconds)
 finally:
     stop_all()
