@@ -1,7 +1,7 @@
 import sql
 import tasks
 import server/db
-import server/scenarios { Reply, wait }
+import server/scenarios { Reply, TestClient, wait }
 import server/test_db
 import ./scenes { password_of, span, with_register }
 
@@ -50,5 +50,56 @@ test "an operator's slow filings don't hold up a rival's search" {
       () => { expect people.bolt.get("/blocks").status() == 200 },
     )
     expect replies.all(reply => reply.status() == 201)
+  })
+}
+
+type Senders = one_key | many_keys | many_people | keys_and_people
+type Work = file | amend | search | show
+
+fn clients_of_acme(people: scenes.Register, senders: Senders) -> List<TestClient> {
+  List.filled_by(if senders is :one_key { 1 } else { 6 }, i => {
+    if senders is :many_people or senders is :keys_and_people and i > 0 {
+      expect scenes.add_account(people.admin, "person-{i}", "acme").status() == 201
+      scenes.signed_in("person-{i}")
+    } else {
+      scenes.script_with(scenes.add_key(people.acme, password_of("acme")))
+    }
+  })
+}
+
+test "whatever slow work an operator sends, and whoever sends it, others are served meanwhile" {
+  set_time_limit(5m)
+  (senders, work) = (each(Senders.all), each(Work.all))
+  with_register(people => {
+    clients = clients_of_acme(people, senders)
+    filed = List.filled_by(20, _ => scenes.file(people.acme, [span(703, 708)]))
+    (own_key, rivals_key) = (
+      scenes.add_key(people.acme, password_of("acme")),
+      scenes.add_key(people.bolt, password_of("bolt")),
+    )
+    replies = during_flood(
+      "lock table licence",
+      i => {
+        client = clients[i % clients.size]
+        match work {
+          :file => scenes.file(client, [span(713, 718)])
+          :amend => scenes.amend(client, filed[i], [span(713, 718)])
+          :search => client.get("/blocks")
+          :show => client.get(scenes.path_of(filed[i]))
+        }
+      },
+      () => {
+        // Each of these needs a transaction, but not the table that's locked.
+        expect people.bolt.delete("/keys/{rivals_key.text_at("id")}").status() == 204
+        expect people.admin.post("/operators", `{"code":"cora","name":"Cora"}`).status() == 201
+
+        // An operator's scripts don't keep its own people out either.
+        if senders is :one_key | :many_keys {
+          expect people.acme.delete("/keys/{own_key.text_at("id")}").status() == 204
+        }
+      },
+    )
+
+    expect replies.all(reply => reply.status() == if work is :file { 201 } else { 200 })
   })
 }
