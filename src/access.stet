@@ -51,8 +51,17 @@ fn operator_of(edit tx: Tx, caller: SignedIn<Text>) -> Operator {
 
 fn tenant_of(edit tx: Tx, caller: SignedIn<Text>, lock: Bool) -> owned.Tenant {
   id = tx.one<Text>("select tenant from {Seats.rows_naming(caller.owner())}")
-    else fail error.forbidden("Only an operator can do that.")
+    else fail not_seated(caller)
   Seats.admit_in(edit tx, caller.owner(), id, lock).0
+}
+
+// A key only lacks a seat if it has been revoked since it signed in.
+fn not_seated(caller: SignedIn<Text>) -> error.Error {
+  if api_keys_sql.caller_key_id(caller) is none {
+    error.forbidden("Only an operator can do that.")
+  } else {
+    error.new(401, "The key has been revoked.", code: "key_ended")
+  }
 }
 
 // One of an operator's people, who is revoking a key. This mustn't lock the operator. A key's
@@ -134,6 +143,13 @@ pub fn tenant_id(code: Str) -> Text { "tenant:{code}" }
 
 pub data Seat is Row { role: Text }
 pub type Seats = tables.Seats<Seat>
+
+data Seated is Row { tenant: Text }
+
+// Returns the id of the operator that a caller belongs to. It doesn't admit them to anything.
+pub fn operator_id_of(caller_id: Str) -> Text? {
+  db.one<Text>("select tenant from {Seats.whole().any_owner_read<Seated>("who = {caller_id}")}")
+}
 
 // All of an operator's people and keys have the same role.
 pub const filer_role: Str = "filer"

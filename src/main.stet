@@ -9,6 +9,7 @@ import server/http
 import server/members
 import server/session
 import server/session_sql
+import server/slots
 import ./access
 import ./account_routes
 import ./database
@@ -18,6 +19,7 @@ import ./plan_routes
 import ./register
 import ./search_routes
 import ./staff_routes
+import ./turns { TakingTurns }
 
 // Only these send writes of their own to the database. Licences and blocks are left to the first,
 // where their rules are proved.
@@ -58,9 +60,19 @@ fn main() {
     members.add_admin_from_env("ADMIN_NAME", "ADMIN_PASSWORD", database.accounts, access.admin_rank)
   }
 
-  cores.each(config.core_count(port), _ => {
-    with Db = opened, session.Sessions = session_sql.in_db() {
-      http.serve(host, port, http_config, access.sign_in, http.json_errors, add_routes)
-    }
-  })
+  with slots.Slots = slots.SlotTable.new() {
+    cores.each(config.core_count(port), _ => {
+      with Db = opened, session.Sessions = session_sql.in_db() {
+        http.serve(
+          host,
+          port,
+          http_config,
+          access.sign_in,
+          http.json_errors,
+          add_routes,
+          order: TakingTurns {},
+        )
+      }
+    })
+  }
 }

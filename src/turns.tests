@@ -7,14 +7,14 @@ import ./scenes { password_of, span, with_register }
 
 with scenarios
 
-fn hold_for_two_seconds(lock: Sql) {
+fn hold(lock: Sql, how_long: Duration) {
   var opened = test_db.of_scene()
   opened.idle_transaction_timeout = none  // It's in real time, which a slow machine could use up.
   with db.Pool = db.new_pool(), db.Db = opened {
     db.transaction_no_retry(tx => {
       tx.execute(db.unchecked(lock))
       _ = tx.one<Int>("select 1")  // This sends the lock, which was only queued.
-      _ = tasks.sleep(2s)
+      _ = tasks.sleep(how_long)
     })
   }
 }
@@ -31,7 +31,7 @@ fn during_flood(
       wait(100ms)
       tasks.map_index(20, flood)
     },
-    () => hold_for_two_seconds(lock),
+    () => hold(lock, 2s),
     () => {
       wait(500ms)
       began = Clock.monotonic()
@@ -101,5 +101,53 @@ test "whatever slow work an operator sends, and whoever sends it, others are ser
     )
 
     expect replies.all(reply => reply.status() == if work is :file { 201 } else { 200 })
+  })
+}
+
+test "a person can end a stolen session, however many searches it has waiting" {
+  with_register(people => {
+    stolen = scenes.signed_in("acme")
+    _ = during_flood(
+      "lock table licence",
+      _ => stolen.get("/blocks"),
+      () => {
+        expect scenes.signed_in("acme").post("/logout", "").status() == 204
+        change = `{"password":"the password of acme","new_password":"a better password"}`
+        expect people.acme.put("/password", change).status() == 200
+      },
+    )
+
+    expect stolen.get("/blocks").status() == 401
+  })
+}
+
+test "a filing whose turn doesn't come is refused, and isn't saved" {
+  with_register(people => {
+    (replies, _) = tasks.all(
+      () => {
+        wait(100ms)
+        tasks.map_index(5, _ => scenes.file(people.acme, [span(703, 708)]))
+      },
+      () => hold("lock table licence", 27s),
+    )
+
+    expect replies.map(reply => reply.status()).sorted() == [201, 201, 201, 429, 429]
+    expect people.acme.get("/blocks").int_at("total") == 3
+  })
+}
+
+test "requests that are waiting when their key is revoked are told to sign in" {
+  with_register(people => {
+    key = scenes.add_key(people.acme, password_of("acme"))
+    replies = during_flood(
+      "lock table licence",
+      _ => scenes.script_with(key).get("/blocks"),
+      () => {
+        expect people.acme.delete("/keys/{key.text_at("id")}").status() == 204
+      },
+    )
+
+    expect replies.count(reply => reply.status() == 200) == 3
+    expect replies.count(reply => reply.status() == 401) == 17
   })
 }
