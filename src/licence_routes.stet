@@ -123,12 +123,17 @@ fn amend(operator: Operator, edit tx: Tx, number: Str, amendment: Amendment) -> 
 }
 
 fn surrender(operator: Operator, edit tx: Tx, number: Str) -> Shown {
+  claim if succeeds { Holding.surrender returned _ }
+
   register.update_as_holder(edit tx, operator, number, (held, _) => held.surrender())
   show(operator.reader(), edit tx, number)
 }
 
 // Staff renew, end or restore a licence.
 fn rule_on(staff: Staff<Text>, edit tx: Tx, number: Str, ruling: Ruling) -> Shown {
+  claim before Holding.apply(_, applied) { applied == ruling }
+  claim if succeeds { Holding.apply returned _ }
+
   register.update_as_staff(edit tx, staff, number, (held, _) => held.apply(ruling))
   show(access.staff_reader(staff), edit tx, number)
 }
