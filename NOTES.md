@@ -1,6 +1,17 @@
 # Notes
 
 ## Open questions about the spec
+- **Should disabling someone end the keys that they made?** Taken as no, so that an operator's
+  scripts outlast its people. But a leaver who kept a key can still file, amend and surrender. Staff
+  can't list or revoke keys, so one of the operator's people has to.
+- **Are staff trusted not to act as an operator?** Taken as yes. Any of them can add an account for
+  an operator, choose its password and log in to it. They can add staff too, and an account keeps
+  working after whoever added it is disabled.
+- **How much may one operator store?** The only limit is on its licences, which can come to hundreds
+  of GB, and every block slows everyone's broad searches. Ended licences count, so a runaway script
+  can use up the quota for good.
+- **Should a search refuse a parameter that it doesn't know?** Taken as no. So `cells=5`, for
+  `cell=5`, is ignored, as is an empty `holder`, `licence` or date, and the search finds too much.
 - **Is the duplex gap measured between like edges?** Taken as yes: the downlink is the uplink moved
   up by the gap. It isn't the empty space between the uplink's top and the downlink's bottom.
 - **May an uplink be wider than the gap?** Its downlink would then lie partly on top of it. The spec
@@ -11,8 +22,10 @@
   that day, the search would give the date away. They stay occupied until staff end the licence.
 - **What does a search by expiry, holder or licence number do with rivals' blocks?** It leaves them
   all out, as blocks that have no such field. So such a search doesn't show what's free.
-- **Who sets the expiry?** The filing gives it, and any date is taken. After that only staff can.
-- **Is there one plan, or one for each band?** One for the whole register.
+- **Who sets the expiry?** The filing gives it, and any date is taken, even one in the past or the
+  year 9999. After that only staff can.
+- **Is there one plan, or one for each band?** One for the whole register. The first filing fixes
+  it for good, even if that licence is later ended.
 
 ## Rules that must always hold
 1. Every block in the register starts and ends a whole number of steps from the plan's origin.
@@ -22,9 +35,11 @@
    block that only touches my range's edge isn't found.
 4. A rival never learns my name, licence numbers or expiry dates from a search: not from its rows,
    its counts, its order or its pages.
-5. Nobody but me amends my blocks, and an amendment is saved whole or not at all.
+5. Nobody but my people and keys amends my blocks, and an amendment is saved whole or not at all.
 6. Once my filing or amendment is accepted, my licence holds exactly the blocks and cells that I sent.
 7. Only staff change a licence's expiry, or bring it back once it has ended.
+8. I can revoke a key however busy its script is. Only the requests that have begun can finish.
+9. A rival's slow requests can't take all of the database's connections from mine.
 
 ## Other rules
 - The raster runs below the origin as well as above it.
@@ -32,7 +47,7 @@
 - A pair's two blocks may cover different cells, and the blocks of one licence may overlap.
 - An amendment can't pair or unpair a licence, and only an active licence can be amended.
 - A block's cells are kept in order, each once. A cell is any whole number from 0 up.
-- Licence numbers are random, and licences are never deleted. Ended ones count toward the quota.
+- Licence numbers are random, and licences are never deleted.
 - A rival's licence gets the same 404 as a number that isn't in use.
 - A search for a range of no width is refused, because an empty answer would make it look free.
 - In a sort by a licence's details, rivals' blocks are tied, and come last, or first if it's
@@ -40,8 +55,7 @@
 - A block that an amendment sends again unchanged keeps its place among those ties.
 - All of an operator's people have the same rights. Its keys can file, amend, surrender and read,
   but can't manage keys.
-- A key works until one of the operator's people revokes it, even if its maker has been disabled or
-  has changed their password. An operator may have 1,000 keys.
-- Staff can't file or amend for an operator. Any of them can add staff, but only the first admin can
-  disable staff.
+- A key keeps working if its maker changes their password. An operator may have 1,000 keys.
+- Logging out, changing a password and revoking a key don't wait for a turn.
+- Only an admin who was made from `ADMIN_NAME` can disable staff.
 - There's no password reset. Staff disable the account, and add another.

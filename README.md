@@ -7,8 +7,8 @@ the open questions and the finer rules.
 
 ## Running it
 Build it with `stet build`, and set `DATABASE_URL` to a database on Postgres 14 or later. It creates
-its tables, their triggers and the first staff account, and listens on 127.0.0.1:8080 unless you set
-`HOST` or `PORT`.
+its tables, their triggers and functions, and the first staff account. It listens on 127.0.0.1:8080
+unless you set `HOST` or `PORT`.
 
     ADMIN_NAME=admin ADMIN_PASSWORD='a long admin password' tmp/main
 
@@ -40,7 +40,7 @@ searches:
 | `PUT /plan` | Staff | Sets it, until the first licence is filed |
 | `GET /operators`, `POST /operators` | Staff | Lists or adds operators |
 | `GET /accounts`, `POST /accounts` | Staff | Lists or adds accounts, with an `operator` or `"is_staff": true` |
-| `POST /accounts/:id/disable` | Staff | Shuts someone out |
+| `POST /accounts/:id/disable` | Staff | Stops someone logging in, and ends their sessions. Keys that they made still work |
 | `GET /keys`, `POST /keys`, `DELETE /keys/:id` | An operator's people | Lists, makes or revokes its keys |
 | `POST /licences` | An operator | Files a pair, or one or more blocks that have no `link` |
 | `GET /licences/:number` | Its holder, staff | Shows a licence |
@@ -50,7 +50,11 @@ searches:
 | `GET /blocks` | Operators, staff | Searches the register |
 
 A filing that breaks the plan gets 422, with a `code` such as `off_raster` or `wrong_duplex_gap`. A
-filing that's sent again with the same `Idempotency-Key` header is saved once.
+filing that the same person or key sends again within a day, with the same `Idempotency-Key` header,
+is saved once. The repeat gets the first reply, or 409 `already_done` if that was over 1 MiB.
+
+Each copy of the server runs four of an operator's requests at once, and at most three for its keys
+or for any one person. The rest wait their turn, and get 429 `busy` if that takes over 25 s.
 
 A search replies with `items`, a `total` for all pages, and `next` if there's another page. A rival's
 block is there only while its licence is active, and has just `low_hz`, `high_hz` and `cells`. Each
@@ -86,17 +90,18 @@ Filing and changing a licence:
   - No change takes a licence that keeps the plan's rules to one that doesn't. None deletes a
     licence, or pairs or unpairs it, and each raises its revision by one.
   - An operator can't change an expiry once it's filed, or change a licence that has ended.
-  - Staff can't file a licence, or change its blocks.
+  - A staff account can't file a licence, or change its blocks. Staff can still add an account for
+    an operator, and log in to that.
 
 These are about a licence once it's loaded, and up to where it's saved. A request can be refused
 before that, for its caller, size or form, for the quota, or because there's no plan. That a valid
-request gets through is only tested.
+request gets through is only tested, and so is working out who sent it.
 
 Searching:
 - A search's filter passes a block exactly when they share a span of nonzero width, and it meets
   each condition on status, expiry, holder and number. A block that lacks one of those last three,
   as a rival's does, meets no condition on it. Cells aren't in the filter, so matching them is only
-  tested, and so is turning the filter into SQL.
+  tested, and so is that the SQL applies the filter.
 - Whatever rows the database returns, an operator is shown a block's link, holder, number, status
   and expiry only if the row names that operator as its holder. This covers what each item shows. It
   doesn't cover which items are found, their order, `total` or `next`, which the SQL decides.
@@ -110,9 +115,12 @@ Searching:
 ### Only tested
 - Finding, sorting, counting and paging agree with a plain list of licences. That's tried for each
   sort key in both directions, a block at a time, and for generated searches with up to 1,000 cells.
+- Blocks that cover wide areas don't slow a search for other cells.
 - Which blocks a search finds, their order, `total` and `next` tell an operator nothing of a rival's
   holder, licence numbers or expiry. The tests change those, and compare every page byte for byte.
   How long a search takes isn't covered.
-- An operator can't read or change a rival's licence, and sessions and keys end when they should.
+- An operator can't read or change a rival's licence, and sessions and keys end when they should,
+  even while they're busy.
+- One operator's slow requests don't hold up anyone else's.
 - Reading requests, writing replies, and loading, locking and saving a licence, even with retries,
   restarts and racing scripts.
