@@ -1,6 +1,9 @@
+import sql
 import tasks
 import server/scenarios { checkpoint, day, kill, start, wait }
-import ./scenes { password_of, path_of, script_with, span, with_register }
+import ./scenes {
+  disable_maker, ids_in, password_of, path_of, script_with, span, with_keys, with_register,
+}
 
 with scenarios
 
@@ -34,12 +37,58 @@ test "making a key takes an operator's session and password" {
   })
 }
 
-test "a key outlasts the account that made it" {
-  with_register(people => {
-    key = scenes.add_key(people.acme, password_of("acme"))
-    expect people.admin.post("/accounts/{key.text_at("creator")}/disable", "").status() == 204
-    expect people.acme.get("/blocks").status() == 401
-    expect script_with(key).get("/blocks").status() == 200
+test "disabling someone revokes their keys, and leaves colleagues' keys and the licences" {
+  with_keys(given => {
+    expect disable_maker(given.admin, given.a1).status() == 204
+    expect given.ann.get("/blocks").status() == 401
+    for script in [script_with(given.a1), script_with(given.a2)] {
+      expect script.get("/blocks").status() == 401
+      expect scenes.file(script, [span(713, 718)]).status() == 401
+      expect script.post("{path_of(given.licence)}/surrender", "").status() == 401
+    }
+
+    expect script_with(given.m1).get("/blocks").status() == 200
+    expect script_with(given.b1).get("/blocks?cell=5").int_at("total") == 1
+    expect given.amy.get(path_of(given.licence)).body == given.licence.body
+    expect ids_in(given.amy.get("/keys")) == [given.m1.text_at("id")]
+    expect disable_maker(given.admin, given.a1).status() == 204
+  })
+}
+
+// Up to this many migrations, disabling someone left their keys alone.
+const steps_while_keys_outlasted = 14
+
+// Ann is disabled, and Amy isn't. Each has a key, whose secret is made from its id.
+const anns_old_key: Str = "1855cd99f9735c11"
+const amys_old_key: Str = "12afd8f3e7e1c473"
+
+const old_rows: [Sql] = [
+  "insert into operator (id, code, name) values ('tenant:acme', 'acme', 'Acme')",
+  """
+    insert into st_member (id, name, login_name, stamp, disabled)
+    values ('ann', 'ann', 'ann', '', true), ('amy', 'amy', 'amy', '', false)
+    """,
+  """
+    insert into st_seat (tenant, who, role)
+    select 'tenant:acme', who, 'filer'
+    from unnest(array['ann', 'amy', 'key:1855cd99f9735c11', 'key:12afd8f3e7e1c473']) who
+    """,
+  """
+    insert into st_key (id, sum, holder, maker, kind, seat, scopes, name, made)
+    select id, sha256(('key_' || id || id)::bytea), tenant, maker, 'tenant', n, '', 'script', now()
+    from (values ('1855cd99f9735c11', 'ann'), ('12afd8f3e7e1c473', 'amy')) old_key (id, maker)
+    join st_seat on who = 'key:' || id
+    """,
+]
+
+test "the keys of someone who was disabled under an older version are revoked" {
+  scenes.with_old_rows(steps_while_keys_outlasted, old_rows, () => {
+    for (id, status) in [(amys_old_key, 200), (anns_old_key, 401)] {
+      expect scenes.script_sending("key_{id}{id}").get("/blocks").status() == status
+    }
+
+    expect scenes.add_account(scenes.signed_in("admin"), "al", "acme").status() == 201
+    expect ids_in(scenes.signed_in("al").get("/keys")) == [amys_old_key]
   })
 }
 

@@ -11,8 +11,14 @@ import ./main
 pub fn with_server(scene: fn()) { with_rows([], scene) }
 
 pub fn with_rows(inserts: [Sql], scene: fn()) {
+  with_old_rows(database.Migrations.steps.size, inserts, scene)
+}
+
+// The rows are added after the first `step_count` migrations, and the server runs the rest.
+pub fn with_old_rows(step_count: Int, inserts: [Sql], scene: fn()) {
   settings: [Str] = ["ADMIN_NAME=admin", "ADMIN_PASSWORD={password_of("admin")}"]
-  test_db.run(main.main, database.Migrations.steps, settings: settings, inserts: inserts, scene)
+  steps = database.Migrations.steps[..step_count]
+  test_db.run(main.main, steps, settings: settings, inserts: inserts, scene)
 }
 
 pub fn password_of(name: Str) -> Text { "the password of {name}" }
@@ -106,6 +112,51 @@ pub fn add_key(person: TestClient, password: Str) -> Reply {
   )
 }
 
-pub fn script_with(key: Reply) -> TestClient {
-  as_user("script").with_header("authorization", "Bearer {key.text_at("key")}")
+pub fn script_with(key: Reply) -> TestClient { script_sending(key.text_at("key")) }
+
+pub fn script_sending(secret: Str) -> TestClient {
+  as_user("script").with_header("authorization", "Bearer {secret}")
+}
+
+// Disables whoever made the key.
+pub fn disable_maker(staff: TestClient, key: Reply) -> Reply {
+  staff.post("/accounts/{key.text_at("creator")}/disable", "")
+}
+
+// Returns the id of each item on a page.
+pub fn ids_in(page: Reply) -> List<Text> {
+  List.filled_by(page.int_at("items.size"), i => page.text_at("items.{i}.id"))
+}
+
+// Ann and Amy work for Acme, and Bob for Bolt. Each key is named after its maker. Acme has a block
+// in cell 5, and Bolt in cell 6.
+pub data Keyed {
+  admin: TestClient,
+  ann: TestClient,
+  amy: TestClient,
+  bob: TestClient,
+  a1: Reply,
+  a2: Reply,
+  m1: Reply,
+  b1: Reply,
+  licence: Reply,  // Acme's.
+}
+
+pub fn with_keys(scene: fn(Keyed)) {
+  with_register(people => {
+    expect add_account(people.admin, "amy", "acme").status() == 201
+    (ann, amy, bob) = (people.acme, signed_in("amy"), people.bolt)
+    expect file(bob, [span(703, 708, [6])]).status() == 201
+    scene(Keyed {
+      admin: people.admin,
+      ann,
+      amy,
+      bob,
+      a1: add_key(ann, password_of(ann.name)),
+      a2: add_key(ann, password_of(ann.name)),
+      m1: add_key(amy, password_of(amy.name)),
+      b1: add_key(bob, password_of(bob.name)),
+      licence: file(ann, [span(703, 708, [5])]),
+    })
+  })
 }
