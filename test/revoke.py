@@ -1,34 +1,55 @@
 #!/usr/bin/env python3
-# Revokes a key while its script keeps several large filings under way.
+# Revokes keys in each way that there is, while their scripts keep several large filings under way.
 from concurrent.futures import ThreadPoolExecutor
 from threading import Event
 
-from harness import PORTS, add_operator, block, expect, log_in, send, set_plan, start, stop_all
+from harness import PASSWORD, PORTS, add_operator, block, expect, log_in, send, set_plan, start, stop_all
 
 THREADS = 8
 FILING = {"expires_on": "2040-01-01", "blocks": [block(703, range(10_000))] * 20}
 
-try:
-    for port in PORTS:
-        start(port)
-    key = add_operator(set_plan(), "acme")
-    person = log_in("acme")
-    [listed] = expect(200, person, "GET", "/keys")["items"]
+
+def by_a_person(person, key):
+    expect(204, person, "DELETE", f"/keys/{key['id']}")
+
+
+def by_disabling(_, key):
+    expect(204, admin, "POST", f"/accounts/{key['creator']}/disable")
+
+
+def check(code, revoke, key_count=1):
+    keys = [add_operator(admin, code)]
+    person = log_in(code)
+    for _ in range(key_count - 1):
+        keys.append(expect(201, person, "POST", "/keys", {"label": "tests", "password": PASSWORD})["key"])
+    listed = expect(200, person, "GET", "/keys")["items"][0]
     is_under_way = Event()
 
+    # The keys take turns, so that there's always another that's busy.
     def file(i):
-        status, _ = send(key, "POST", "/licences", FILING, copy=i)
+        status, _ = send(keys[i % key_count], "POST", "/licences", FILING, copy=i)
         is_under_way.set()
         return status
 
     with ThreadPoolExecutor(THREADS) as pool:
-        statuses = pool.map(file, range(3 * THREADS))
+        statuses = pool.map(file, range(max(3 * THREADS, key_count)))
         assert is_under_way.wait(60)
-        expect(204, person, "DELETE", f"/keys/{listed['id']}")
+        revoke(person, listed)
+        for key in keys:
+            expect(401, key, "POST", "/licences", {**FILING, "blocks": [block(703, [1])]})
         statuses = list(statuses)
 
     # Filings that had begun may finish, and the rest are refused.
-    assert set(statuses) == {201, 401} and statuses.count(201) <= 2 * THREADS, statuses
-    assert expect(200, person, "GET", "/blocks?limit=1")["total"] == 20 * statuses.count(201)
+    assert set(statuses) == {201, 401} and statuses.count(201) <= 2 * THREADS, (code, statuses)
+    assert expect(200, admin, "GET", f"/blocks?limit=1&holder={code}")["total"] == 20 * statuses.count(201)
+
+
+try:
+    for port in PORTS:
+        start(port)
+    admin = set_plan()
+    check("acme", by_a_person)
+    check("bolt", by_disabling)
+    check("cora", by_disabling, key_count=40)
 finally:
     stop_all()
