@@ -1,9 +1,6 @@
 # Notes
 
 ## Open questions about the spec
-- **Should disabling someone end the keys that they made?** Taken as no, so that an operator's
-  scripts outlast its people. But a leaver who kept a key can still file, amend and surrender. Staff
-  can't list or revoke keys, so one of the operator's people has to.
 - **Are staff trusted not to act as an operator?** Taken as yes. Any of them can add an account for
   an operator, choose its password and log in to it. They can add staff too, and an account keeps
   working after whoever added it is disabled.
@@ -40,6 +37,8 @@
 7. Only staff change a licence's expiry, or bring it back once it has ended.
 8. I can revoke a key however busy its script is. Only the requests that have begun can finish.
 9. A rival's slow requests can't take all of the database's connections from mine.
+10. Once staff have disabled someone, no key that the person made can begin a request, however busy
+    it is. That includes a key that they were making at that moment.
 
 ## Other rules
 - The raster runs below the origin as well as above it.
@@ -56,6 +55,8 @@
 - All of an operator's people have the same rights. Its keys can file, amend, surrender and read,
   but can't manage keys.
 - A key keeps working if its maker changes their password. An operator may have 1,000 keys.
+- Disabling someone leaves their colleagues' keys and the operator's licences alone. If it's cut
+  short, their keys may have stopped but still be listed, as not `active`, until it's sent again.
 - Logging out, changing a password and revoking a key don't wait for a turn.
 - Only an admin who was made from `ADMIN_NAME` can disable staff.
 - There's no password reset. Staff disable the account, and add another.

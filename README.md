@@ -40,7 +40,7 @@ searches:
 | `PUT /plan` | Staff | Sets it, until the first licence is filed |
 | `GET /operators`, `POST /operators` | Staff | Lists or adds operators |
 | `GET /accounts`, `POST /accounts` | Staff | Lists or adds accounts, with an `operator` or `"is_staff": true` |
-| `POST /accounts/:id/disable` | Staff | Stops someone logging in, and ends their sessions. Keys that they made still work |
+| `POST /accounts/:id/disable` | Staff | Stops someone logging in, ends their sessions, and revokes the keys that they made |
 | `GET /keys`, `POST /keys`, `DELETE /keys/:id` | An operator's people | Lists, makes or revokes its keys |
 | `POST /licences` | An operator | Files a pair, or one or more blocks that have no `link` |
 | `GET /licences/:number` | Its holder, staff | Shows a licence |

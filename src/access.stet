@@ -52,7 +52,11 @@ fn operator_of(edit tx: Tx, caller: SignedIn<Text>) -> Operator {
 fn tenant_of(edit tx: Tx, caller: SignedIn<Text>, lock: Bool) -> owned.Tenant {
   id = tx.one<Text>("select tenant from {Seats.rows_naming(caller.owner())}")
     else fail not_seated(caller)
-  Seats.admit_in(edit tx, caller.owner(), id, lock).0
+
+  // The seat can go while this waits for the lock.
+  Seats.admit_in(edit tx, caller.owner(), id, lock).0 catch error.Error { status: 404, .. } {
+    fail not_seated(caller)
+  }
 }
 
 // A key only lacks a seat if it has been revoked since it signed in.
@@ -173,8 +177,13 @@ pub fn accounts_for_staff(staff: Staff<Text>) -> sql.Rows<Account> {
     """
 }
 
-// A key belongs to the operator, so its scripts go on working after the person who made it has
-// left.
+// Returns the operator that an account works for, or none if it's staff.
+pub fn employer_for_staff(_: Staff<Text>, account_id: Str) -> owned.Tenant? {
+  owned.owner_by_row(Seats.whole(), "who", account_id)
+}
+
+// A key belongs to the operator, so any of its people can revoke it, and it survives a change of
+// its maker's password.
 pub fn key_rights(operator: Operator) -> api_keys_sql.Rights {
   api_keys_sql.tenant_key_rights(operator.tenant, filer_role, [filer_role])
 }

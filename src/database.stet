@@ -96,6 +96,35 @@ pub Migrations is db.Schema {
           end
         """,
     ).ignorable(),
+    // A key stops when it loses its seat. Being a trigger, this holds whichever route or build does
+    // the disabling. The account is locked by then, so a key that it was making has been saved.
+    // Keys are locked before their seats, as they are by a revocation.
+    db.step(
+      "disabling_stops_keys",
+      """
+        create function stop_keys() returns trigger
+          language plpgsql set search_path from current as $$
+          begin
+            delete from st_seat where n = any(array(
+              select seat from st_key where maker = new.id and seat is not null for no key update));
+            return null;
+          end $$;
+        create trigger disabling_stops_keys after update of disabled on st_member
+          for each row when (new.disabled) execute function stop_keys()
+        """,
+    ).ignorable(),
+    // These are apart, so that a busy key has stopped before anything waits for its writes.
+    db.step(
+      "stop_keys_of_disabled",
+      """
+        delete from st_seat
+        where n in (select seat from st_key where maker in (select id from st_member where disabled))
+        """,
+    ).ignorable(),
+    db.step(
+      "delete_keys_of_disabled",
+      "delete from st_key where maker in (select id from st_member where disabled)",
+    ).ignorable(),
   ]
 
   plain = access.sql_functions

@@ -1,10 +1,11 @@
 // An operator's people make and revoke the keys that its scripts sign in with.
+import error
 import json { Json }
 import server/account { Password }
 import server/api_keys_sql
 import server/auth
 import server/db { Page, Tx }
-import server/http { Request, Response }
+import server/http { Request, Response, Staff }
 import server/members
 import server/members_sql
 import server/owned
@@ -18,12 +19,28 @@ pub fn add_routes(edit router: http.Router<Text>) {
   router.with(members.slow, group => group.change_after("POST /keys", confirm, add_key))
 }
 
+const max_keys = 1_000  // For each operator.
+
 fn list_keys(operator: Operator, paging: owned.Wanted<100>) -> Page<api_keys_sql.Key> {
   api_keys_sql.list(operator.tenant, paging.page(), members_sql.account_of)
 }
 
 fn revoke_key(revoker: Revoker, edit tx: Tx, id: Str) {
   api_keys_sql.revoke(edit tx, revoker.tenant, id)
+}
+
+// Revokes the keys of an account that has been disabled, which has already stopped them. So this
+// only waits for the writes that had begun, however many keys there are.
+pub fn revoke_leavers_keys(staff: Staff<Text>, account_id: Str) {
+  tenant = access.employer_for_staff(staff, account_id) else return
+  all_at_once = db.PageRequest { limit: max_keys }
+  keys = api_keys_sql.list(tenant, all_at_once, members_sql.account_of).items
+  db.transaction(tx => {
+    for key in keys.filter(key => key.creator == account_id) {
+      // Someone else may have revoked it meanwhile.
+      api_keys_sql.revoke(edit tx, tenant, key.id) catch error.Error { status: 404, .. } {}
+    }
+  })
 }
 
 data NewKey is Json { label: Text, password: Password }
@@ -45,6 +62,7 @@ fn add_key(operator: Operator, edit tx: Tx, label: Text) -> Response {
     token,
     options,
     access.key_rights(operator),
+    max_keys,
   )
   http.json(201, json.encode(key)).with_token("key", token)
 }

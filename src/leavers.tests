@@ -1,7 +1,8 @@
 // These look for a way in which a key can outlast the account that made it.
 import json
+import sql
 import tasks
-import server/scenarios { Reply, TestClient, checkpoint, kill, start }
+import server/scenarios { Reply, TestClient, checkpoint, kill, start, wait }
 import ./scenes { Keyed, disable_maker, ids_in, password_of, script_with, span, with_keys }
 
 with scenarios
@@ -147,6 +148,45 @@ test "no key outlasts a disabling, whatever races it" {
 
     for key in keys { expect script_with(key).get("/blocks").status() == 401 }
     expect ids_in(given.amy.get("/keys")) == [given.m1.text_at("id")]
+  })
+}
+
+// Disables Ann while two of these are stuck in their transactions, behind `lock`.
+fn disable_during(given: Keyed, meanwhile: Meanwhile, lock: Sql) -> List<Reply> {
+  (_, replies, disabling) = tasks.all(
+    () => scenes.hold(lock, 2s),
+    () => {
+      wait(100ms)
+      tasks.map_index(2, i => {
+        wait(200ms * i)
+        act(given, meanwhile, given.a1)
+      })
+    },
+    () => {
+      wait(1s)
+      disable_maker(given.admin, given.a1)
+    },
+  )
+
+  expect disabling.status() == 204
+  expect ids_in(given.amy.get("/keys")) == [given.m1.text_at("id")]
+  replies
+}
+
+test "a key that's half made when its maker is disabled is revoked too" {
+  with_keys(given => {
+    key = disable_during(given, :making_a_key, "lock table st_key in share mode")[0]
+    expect key.status() == 201 and script_with(key).get("/blocks").status() == 401
+  })
+}
+
+test "a filing that's waiting when its key's maker is disabled is saved, or told to sign in" {
+  with_keys(given => {
+    replies = disable_during(given, :filing, "lock table licence in share mode")
+    statuses = replies.map(reply => reply.status())
+    expect statuses == [201, 401] or statuses == [201, 201]
+    expect given.amy.get("/blocks?cell=1").int_at("total")
+      == statuses.count(status => status == 201)
   })
 }
 

@@ -2,6 +2,7 @@
 // and clock.
 import json
 import sql
+import tasks
 import server/db { Schema }
 import server/scenarios { Reply, TestClient, anonymous, as_user }
 import server/test_db
@@ -19,6 +20,19 @@ pub fn with_old_rows(step_count: Int, inserts: [Sql], scene: fn()) {
   settings: [Str] = ["ADMIN_NAME=admin", "ADMIN_PASSWORD={password_of("admin")}"]
   steps = database.Migrations.steps[..step_count]
   test_db.run(main.main, steps, settings: settings, inserts: inserts, scene)
+}
+
+// Keeps the server waiting for a lock in its database.
+pub fn hold(lock: Sql, how_long: Duration) {
+  var opened = test_db.of_scene()
+  opened.idle_transaction_timeout = none  // It's in real time, which a slow machine could use up.
+  with db.Pool = db.new_pool(), db.Db = opened {
+    db.transaction_no_retry(tx => {
+      tx.execute(db.unchecked(lock))
+      _ = tx.one<Int>("select 1")  // This sends the lock, which was only queued.
+      _ = tasks.sleep(how_long)
+    })
+  }
 }
 
 pub fn password_of(name: Str) -> Text { "the password of {name}" }

@@ -10,12 +10,13 @@ import server/row_ids { Id }
 import server/verbs { Verbs }
 import ./access { Account, Operators }
 import ./database { accounts }
+import ./key_routes
 
 pub fn add_routes(edit router: http.Router<Text>) {
   router.read("GET /operators", list_operators)
   router.change("POST /operators", add_operator)
   router.read("GET /accounts", list_accounts)
-  router.change("POST /accounts/:id/disable", disable_account)
+  router.write("POST /accounts/:id/disable", disable_account)
   router.with(
     members.slow,
     group => group.change_after("POST /accounts", hash_password, add_account),
@@ -87,7 +88,9 @@ fn add_account(staff: Staff<Text>, edit tx: Tx, new: HashedAccount) -> Response 
   http.json(201, json.encode(Account { id: member.id, name: member.name, operator: new.operator }))
 }
 
-// For someone who has left. They're logged out, and can't log in again.
-fn disable_account(staff: Staff<Text>, edit tx: Tx, id: Str) {
-  members.disable(edit tx, id, members.as_staff(staff), accounts)
+// For someone who has left. They're logged out, they can't log in again, and a trigger stops their
+// keys. That's committed first, or busy keys could take turns to hold it up until it timed out.
+fn disable_account(staff: Staff<Text>, id: Str) {
+  db.transaction(tx => members.disable(edit tx, id, members.as_staff(staff), accounts))
+  key_routes.revoke_leavers_keys(staff, id)
 }

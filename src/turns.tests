@@ -1,23 +1,9 @@
 import sql
 import tasks
-import server/db
 import server/scenarios { Reply, TestClient, wait }
-import server/test_db
-import ./scenes { password_of, span, with_register }
+import ./scenes { hold, password_of, span, with_register }
 
 with scenarios
-
-fn hold(lock: Sql, how_long: Duration) {
-  var opened = test_db.of_scene()
-  opened.idle_transaction_timeout = none  // It's in real time, which a slow machine could use up.
-  with db.Pool = db.new_pool(), db.Db = opened {
-    db.transaction_no_retry(tx => {
-      tx.execute(db.unchecked(lock))
-      _ = tx.one<Int>("select 1")  // This sends the lock, which was only queued.
-      _ = tasks.sleep(how_long)
-    })
-  }
-}
 
 // Calls `flood` 20 times at once while `lock` keeps its requests waiting, and returns their
 // replies. `meanwhile` mustn't have to wait for them.
