@@ -35,10 +35,12 @@
 5. Nobody but my people and keys amends my blocks, and an amendment is saved whole or not at all.
 6. Once my filing or amendment is accepted, my licence holds exactly the blocks and cells that I sent.
 7. Only staff change a licence's expiry, or bring it back once it has ended.
-8. I can revoke a key however busy its script is. Only the requests that have begun can finish.
+8. I or staff can revoke a key however busy its script is. Only the requests that have begun can
+   finish.
 9. A rival's slow requests can't take all of the database's connections from mine.
 10. Once staff have disabled someone, no key that the person made can begin a request, however busy
     it is. That includes a key that they were making at that moment.
+11. Nobody but staff and my own people can list or revoke my keys, and no list shows a key's secret.
 
 ## Other rules
 - The raster runs below the origin as well as above it.

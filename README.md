@@ -42,6 +42,7 @@ searches:
 | `GET /accounts`, `POST /accounts` | Staff | Lists or adds accounts, with an `operator` or `"is_staff": true` |
 | `POST /accounts/:id/disable` | Staff | Stops someone logging in, ends their sessions, and revokes the keys that they made |
 | `GET /keys`, `POST /keys`, `DELETE /keys/:id` | An operator's people | Lists, makes or revokes its keys |
+| `GET /operators/:code/keys`, `DELETE /operators/:code/keys/:id` | Staff | Lists or revokes an operator's keys. Each key's `creator` is an account's `id` |
 | `POST /licences` | An operator | Files a pair, or one or more blocks that have no `link` |
 | `GET /licences/:number` | Its holder, staff | Shows a licence |
 | `PUT /licences/:number/blocks` | Its holder | Replaces its `blocks`, given the `revision` that was last read |

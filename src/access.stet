@@ -177,6 +177,15 @@ pub fn accounts_for_staff(staff: Staff<Text>) -> sql.Rows<Account> {
     """
 }
 
+// Fails with 404 if no operator has this code.
+pub fn operator_for_staff(_: Staff<Text>, code: Str) -> owned.Tenant {
+  error.found(owned.owner_by_row(Operators.whole(), "code", code))
+}
+
+pub fn operator_for_staff_in(_: Staff<Text>, edit tx: Tx, code: Str) -> owned.Tenant {
+  error.found(owned.owner_by_row_in(edit tx, Operators.whole(), "code", code))
+}
+
 // Returns the operator that an account works for, or none if it's staff.
 pub fn employer_for_staff(_: Staff<Text>, account_id: Str) -> owned.Tenant? {
   owned.owner_by_row(Seats.whole(), "who", account_id)

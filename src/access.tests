@@ -48,6 +48,7 @@ fn search_paths() -> List<Text> {
 // These have nothing to do with the register, and each would take two more runs of the scene.
 const account_writes: [Str] = [
   "POST /login", "POST /logout", "PUT /password", "POST /keys", "DELETE /keys/:id",
+  "DELETE /operators/:code/keys/:id",
 ]
 
 const other_writes: [Str] = [
@@ -207,7 +208,7 @@ fn set_up_operator(name: Str) -> Customer {
   Customer {
     people: [person, script],
     staff: [admin],
-    staff_only: ["/operators", "/accounts/*", "PUT /plan", "PATCH /licences/:number"],
+    staff_only: ["/operators/*", "/accounts/*", "PUT /plan", "PATCH /licences/:number"],
   }
 }
 

@@ -1,4 +1,5 @@
-// An operator's people make and revoke the keys that its scripts sign in with.
+// An operator's people make and revoke the keys that its scripts sign in with. Staff can list and
+// revoke any operator's.
 import error
 import json { Json }
 import server/account { Password }
@@ -17,16 +18,30 @@ pub fn add_routes(edit router: http.Router<Text>) {
   router.read("GET /keys", list_keys)
   router.change("DELETE /keys/:id", revoke_key)
   router.with(members.slow, group => group.change_after("POST /keys", confirm, add_key))
+  router.read("GET /operators/:code/keys", list_keys_as_staff)
+  router.change("DELETE /operators/:code/keys/:id", revoke_key_as_staff)
 }
 
 const max_keys = 1_000  // For each operator.
 
-fn list_keys(operator: Operator, paging: owned.Wanted<100>) -> Page<api_keys_sql.Key> {
+type Paging = owned.Wanted<100>
+
+fn list_keys(operator: Operator, paging: Paging) -> Page<api_keys_sql.Key> {
   api_keys_sql.list(operator.tenant, paging.page(), members_sql.account_of)
 }
 
 fn revoke_key(revoker: Revoker, edit tx: Tx, id: Str) {
   api_keys_sql.revoke(edit tx, revoker.tenant, id)
+}
+
+fn list_keys_as_staff(staff: Staff<Text>, code: Str, paging: Paging) -> Page<api_keys_sql.Key> {
+  api_keys_sql.list(access.operator_for_staff(staff, code), paging.page(), members_sql.account_of)
+}
+
+// This mustn't lock the operator, for the same reason as a `Revoker`.
+fn revoke_key_as_staff(staff: Staff<Text>, edit tx: Tx, code: Str, id: Str) {
+  tenant = access.operator_for_staff_in(staff, edit tx, code)
+  api_keys_sql.revoke(edit tx, tenant, id)
 }
 
 // Revokes the keys of an account that has been disabled, which has already stopped them. So this

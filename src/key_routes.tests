@@ -120,7 +120,46 @@ test "any of an operator's people can amend its licences and revoke its keys, an
   })
 }
 
-type Ending = revoke_key | log_out | new_password | disable_account
+test "staff list an operator's keys as its people do, and revoke one" {
+  with_keys(given => {
+    listed = given.admin.get("/operators/acme/keys")
+    expect ids_in(listed) == [given.a1, given.a2, given.m1].map(key => key.text_at("id"))
+    expect listed.body == given.amy.get("/keys").body and not listed.contains("key_")
+
+    pages = scenes.all_pages(given.admin, "/operators/acme/keys?limit=2")
+    expect pages.size == 2 and pages.flat_map(page => ids_in(page)) == ids_in(listed)
+
+    revoked = given.admin.delete("/operators/acme/keys/{given.a1.text_at("id")}")
+    expect revoked.status() == 204 and revoked.body == ""
+    expect script_with(given.a1).get("/blocks").status() == 401
+    expect script_with(given.a2).get("/blocks").status() == 200
+    expect given.ann.get("/blocks").status() == 200
+  })
+}
+
+test "staff's key routes are for staff alone, and need the key's own operator" {
+  with_keys(given => {
+    a1 = given.a1.text_at("id")
+    expect given.admin.delete("/operators/acme/keys/{given.b1.text_at("id")}").status() == 404
+    expect given.admin.delete("/operators/nobody/keys/{a1}").status() == 404
+    expect given.admin.get("/operators/nobody/keys").status() == 404
+    for (client, status) in [
+      (given.ann, 403),
+      (given.bob, 403),
+      (script_with(given.a1), 401),
+      (scenarios.anonymous(), 401),
+    ] {
+      expect client.get("/operators/acme/keys").status() == status
+      expect client.delete("/operators/acme/keys/{a1}").status() == status
+    }
+
+    for key in [given.a1, given.a2, given.m1, given.b1] {
+      expect script_with(key).get("/blocks").status() == 200
+    }
+  })
+}
+
+type Ending = revoke_key | revoke_as_staff | log_out | new_password | disable_account
 
 // The loser of a deadlock is run again, but against a caller who stays busy it can lose every time.
 test "however a busy caller's access is ended, that doesn't deadlock with its writes" {
@@ -128,7 +167,12 @@ test "however a busy caller's access is ended, that doesn't deadlock with its wr
   ending = each(Ending.all)
   with_register(people => {
     key = scenes.add_key(people.acme, password_of("acme"))
-    busy = if ending is :revoke_key { script_with(key) } else { copy people.acme }
+    busy = if ending is :revoke_key | :revoke_as_staff {
+      script_with(key)
+    } else {
+      copy people.acme
+    }
+
     (to_amend, to_surrender) =
       (scenes.file(busy, [span(703, 708)]), scenes.file(busy, [span(703, 708)]))
     since = checkpoint()
@@ -136,12 +180,13 @@ test "however a busy caller's access is ended, that doesn't deadlock with its wr
       0 => scenes.file(busy, [span(713, 718)])
       1 => match ending {
         :revoke_key => people.acme.delete("/keys/{key.text_at("id")}")
+        :revoke_as_staff => people.admin.delete("/operators/acme/keys/{key.text_at("id")}")
         :log_out => people.acme.post("/logout", "")
         :new_password => people.acme.put(
           "/password",
           `{"password":"the password of acme","new_password":"a better password"}`,
         )
-        :disable_account => people.admin.post("/accounts/{key.text_at("creator")}/disable", "")
+        :disable_account => disable_maker(people.admin, key)
       }
       2 => scenes.amend(busy, to_amend, [span(713, 718)])
       else => busy.post("{path_of(to_surrender)}/surrender", "")

@@ -15,6 +15,7 @@ type Which = Int where 0 <= it <= 7
 type Step =
   | make_key(Who)
   | revoke(by: Who, which: Which)
+  | revoke_as_staff(operator_of: Who, which: Which)
   | change_password(Who)
   | disable(Who)
   | crash
@@ -69,6 +70,13 @@ fn World.take_step(edit self, step: Step) {
       expect person.client.delete("/keys/{id}").status() == status
       if status == 204 { @keys[at].is_revoked = true }
     }
+    :revoke_as_staff(who, which) => {
+      (operator, at) = (@people[Int(who)].operator, which % @keys.size)
+      id = @keys[at].reply.text_at("id")
+      status = if @live_ids(operator).has(id) { 204 } else { 404 }
+      expect @admin.delete("/operators/{operator}/keys/{id}").status() == status
+      if status == 204 { @keys[at].is_revoked = true }
+    }
     :change_password(who) => {
       edit person = @people[Int(who)]
       password = password_of(person.client.name)
@@ -101,6 +109,10 @@ test "a key works and is listed until it's revoked or its maker is disabled" (st
 
       for person in world.people.filter(person => not person.is_disabled) {
         expect ids_in(person.client.get("/keys")).sorted() == world.live_ids(person.operator)
+      }
+
+      for code in ["acme", "bolt"] {
+        expect ids_in(given.admin.get("/operators/{code}/keys")).sorted() == world.live_ids(code)
       }
     }
   })

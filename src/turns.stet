@@ -14,7 +14,7 @@ const max_per_sender = 3
 const max_wait = 25s
 
 // These shut a caller out, so they mustn't wait behind that caller's requests.
-const ways_to_end_access: [Str] = ["/logout", "/password", "/keys/:id"]
+const ways_to_end_access: [Str] = ["/logout", "/password", "/keys/:id", "/operators/:code/keys/:id"]
 
 pub data TakingTurns {}
 

@@ -107,6 +107,17 @@ test "a person can end a stolen session, however many searches it has waiting" {
   })
 }
 
+test "staff can revoke a key, however many searches they have waiting" {
+  with_register(people => {
+    path = "/operators/acme/keys/{scenes.add_key(people.acme, password_of("acme")).text_at("id")}"
+    _ = during_flood(
+      "lock table licence",
+      _ => people.admin.get("/blocks"),
+      () => { expect people.admin.delete(path).status() == 204 },
+    )
+  })
+}
+
 test "a filing whose turn doesn't come is refused, and isn't saved" {
   with_register(people => {
     (replies, _) = tasks.all(

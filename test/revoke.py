@@ -7,10 +7,15 @@ from harness import PASSWORD, PORTS, add_operator, block, expect, log_in, send, 
 
 THREADS = 8
 FILING = {"expires_on": "2040-01-01", "blocks": [block(703, range(10_000))] * 20}
+people = {}
 
 
-def by_a_person(person, key):
-    expect(204, person, "DELETE", f"/keys/{key['id']}")
+def by_a_person(code, key):
+    expect(204, people[code], "DELETE", f"/keys/{key['id']}")
+
+
+def by_staff(code, key):
+    expect(204, admin, "DELETE", f"/operators/{code}/keys/{key['id']}")
 
 
 def by_disabling(_, key):
@@ -19,7 +24,7 @@ def by_disabling(_, key):
 
 def check(code, revoke, key_count=1):
     keys = [add_operator(admin, code)]
-    person = log_in(code)
+    person = people[code] = log_in(code)
     for _ in range(key_count - 1):
         keys.append(expect(201, person, "POST", "/keys", {"label": "tests", "password": PASSWORD})["key"])
     listed = expect(200, person, "GET", "/keys")["items"][0]
@@ -34,7 +39,7 @@ def check(code, revoke, key_count=1):
     with ThreadPoolExecutor(THREADS) as pool:
         statuses = pool.map(file, range(max(3 * THREADS, key_count)))
         assert is_under_way.wait(60)
-        revoke(person, listed)
+        revoke(code, listed)
         for key in keys:
             expect(401, key, "POST", "/licences", {**FILING, "blocks": [block(703, [1])]})
         statuses = list(statuses)
@@ -51,5 +56,6 @@ try:
     check("acme", by_a_person)
     check("bolt", by_disabling)
     check("cora", by_disabling, key_count=40)
+    check("dart", by_staff)
 finally:
     stop_all()
