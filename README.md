@@ -39,7 +39,7 @@ searches:
 | `GET /plan` | Anyone | Shows the band plan |
 | `PUT /plan` | Staff | Sets it, until the first licence is filed |
 | `GET /operators`, `POST /operators` | Staff | Lists or adds operators |
-| `GET /accounts`, `POST /accounts` | Staff | Lists or adds accounts, with an `operator` or `"is_staff": true` |
+| `GET /accounts`, `POST /accounts` | Staff | Lists accounts, each with `is_disabled`, or adds one, with an `operator` or `"is_staff": true` |
 | `POST /accounts/:id/disable` | Staff | Stops someone logging in, ends their sessions, and revokes the keys that they made |
 | `GET /keys`, `POST /keys`, `DELETE /keys/:id` | An operator's people | Lists, makes or revokes its keys |
 | `GET /operators/:code/keys`, `DELETE /operators/:code/keys/:id` | Staff | Lists or revokes an operator's keys. Each key's `creator` is an account's `id` |

@@ -5,6 +5,7 @@ import sql { Row }
 import server/db { Page, Tx }
 import server/http { Created, Response, Staff }
 import server/members
+import server/members_sql
 import server/owned
 import server/row_ids { Id }
 import server/verbs { Verbs }
@@ -53,8 +54,18 @@ fn add_operator(staff: Staff<Text>, edit tx: Tx, new: NewOperator) -> Created<Li
 
 // ## Accounts
 
-fn list_accounts(staff: Staff<Text>, paging: Paging) -> Page<Account> {
-  db.page<Account>(access.accounts_for_staff(staff), "name, id", paging.page())
+data ListedAccount is Json { id: Text, name: Text, operator: Text?, is_disabled: Bool }
+
+fn list_accounts(staff: Staff<Text>, paging: Paging) -> Page<ListedAccount> {
+  page = db.page<Account>(access.accounts_for_staff(staff), "name, id", paging.page())
+  Page { items: page.items.map(account => listed(account)), next: page.next }
+}
+
+// A statement can only read a member's id and name, so the library is asked for the rest.
+fn listed(account: Account) -> ListedAccount {
+  Account { id, name, operator } = account
+  member = members_sql.get(id) else panic("accounts are never removed")
+  ListedAccount { id, name, operator, is_disabled: member.disabled }
 }
 
 // Staff have to be asked for by name, so that a forgotten `operator` can't make one.

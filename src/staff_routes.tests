@@ -50,3 +50,12 @@ test "any of the staff can add staff, but only the admin can disable them" {
     expect admin.post(path, "").status() == 204
   })
 }
+
+test "the list of accounts says who is disabled, on every page" {
+  scenes.with_keys(given => {
+    expect scenes.disable_maker(given.admin, given.a1).status() == 204
+    shown = scenes.all_pages(given.admin, "/accounts?limit=1")
+      .map(page => "{page.text_at("items.0.name")} {page.json_at("items.0.is_disabled")}")
+    expect shown == ["acme true", "admin false", "amy false", "bolt false"]
+  })
+}
