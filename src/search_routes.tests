@@ -193,3 +193,42 @@ test "a search needs a caller, and conditions that make sense" {
     }
   })
 }
+
+test "a search is refused, by name, for a parameter that it doesn't know or that's empty" {
+  scenes.with_keys(given => {
+    for client in [given.ann, given.admin, scenes.script_with(given.a1)] {
+      for (query, field) in [
+        ("cells=5", "cells"),
+        ("Cell=5", "Cell"),
+        ("cell=5&low=1", "low"),
+        ("holder=", "holder"),
+        ("licence=", "licence"),
+        ("expires_from=", "expires_from"),
+        ("expires_to=", "expires_to"),
+      ] {
+        reply = client.get("/blocks?{query}")
+        expect (query, reply.status()) == (query, 400)
+        expect reply.text_at("field") == field
+      }
+    }
+  })
+}
+
+test "expiry dates can't be in the wrong order, but may be the same" {
+  scenes.with_keys(given => {
+    expect given.ann.get("/blocks?expires_from=2040-01-02&expires_to=2040-01-01").status() == 400
+    expect lows(given.ann, "expires_from=2040-01-01&expires_to=2040-01-01") == [703]
+  })
+}
+
+test "what isn't a condition may be empty, and a condition may match nothing" {
+  scenes.with_keys(given => {
+    expect lows(given.ann, "cell=5&limit=10&after=&sort=&") == [703]
+    for query in ["holder=bolt", "holder=nobody", "licence=L-0"] {
+      expect lows(given.ann, query).is_empty()
+    }
+
+    // Only a search refuses a parameter that it doesn't know.
+    expect given.ann.get("/keys?cells=5").status() == 200
+  })
+}
