@@ -47,7 +47,11 @@ fn search_paths() -> List<Text> {
 
 // These have nothing to do with the register, and each would take two more runs of the scene.
 const account_writes: [Str] = [
-  "POST /login", "POST /logout", "PUT /password", "POST /keys", "DELETE /keys/:id",
+  "POST /login",
+  "POST /logout",
+  "PUT /password",
+  "POST /keys",
+  "DELETE /keys/:id",
   "DELETE /operators/:code/keys/:id",
 ]
 
@@ -146,7 +150,15 @@ fn disguise_acme(salt: Str) -> List<Sql> {
 
 // Returns each page of each search, exactly as it's sent.
 fn answers(client: TestClient, queries: [model.Query]) -> List<List<Text>> {
-  queries.map(query => scenes.all_pages(client, query.path()).map(page => page.body))
+  queries.map(query => {
+    pages: List<Reply> = if query.is_refused() {
+      [client.get(query.path())]
+    } else {
+      scenes.all_pages(client, query.path())
+    }
+
+    pages.map(page => page.body)
+  })
 }
 
 test "no page of a search changes when rivals' holders, numbers and expiry dates do" {

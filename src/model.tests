@@ -63,6 +63,11 @@ pub fn Query.path(self) -> Text {
   path
 }
 
+// No day could meet both of its dates.
+pub fn Query.is_refused(self) -> Bool {
+  @expires_from is some(first) and @expires_to is some(last) and last < first
+}
+
 // Draws a search of a register whose blocks are near 703 to 803. Each condition is usually left
 // out, so that most searches find something.
 pub fn draw_query(edit rng: random.Rng, register: [Held]) -> Query {
@@ -197,6 +202,11 @@ fn read_pages(client: TestClient, query: Query) -> List<Page> {
 // Reads every page of a search, and compares its blocks, order and totals with the plain list's.
 pub fn check_search(people: scenes.Register, viewer: Party, register: [Held], query: Query) {
   asked = "{viewer}: {query.path().first_bytes(300)}"
+  if query.is_refused() {
+    expect (asked, client_of(people, viewer).get(query.path()).status()) == (asked, 400)
+    return
+  }
+
   wanted = visible_to(viewer, register).filter(item => query.finds(item))
   pages = read_pages(client_of(people, viewer), query)
   found = pages.flat_map(page => page.items)

@@ -232,3 +232,67 @@ test "what isn't a condition may be empty, and a condition may match nothing" {
     expect given.ann.get("/keys?cells=5").status() == 200
   })
 }
+
+// Each of README.md's conditions, with a value that Acme's one block doesn't meet.
+const unmet: List<(Text, Text)> = [
+  ("low_hz", "708"),
+  ("high_hz", "703"),
+  ("cell", "7"),
+  ("status", "revoked"),
+  ("expires_from", "2040-01-02"),
+  ("expires_to", "2039-12-31"),
+  ("holder", "bolt"),
+  ("licence", "L-0"),
+]
+
+// The ways in which a client might send a condition, or slip in sending it.
+fn spellings(name: Str, value: Str) -> List<Text> {
+  names: List<Text> = [
+    name,
+    name.upper_ascii(),
+    "{name}s",
+    "{name}[]",
+    "{name}+",
+    "?{name}",
+    "amp;{name}",
+    name[..name.size - 1],
+    "%{Int(name[0]).hex(2)}{name[1..]}",
+    "",
+  ]
+  names.map(each => "{each}={value}")
+    + [name, "{name}=", "{name}=&{name}=", "{name}=&{name}={value}", "{name}={value}&{name}="]
+    + ["{name}:{value}", "{name}%3D{value}", "{name}=+", "sort=low_hz;{name}={value}"]
+}
+
+test "however a condition is sent, the search applies it or is refused" {
+  set_time_limit(5m)
+  with_register(people => {
+    _ = scenes.file(people.acme, [span(703, 708)])
+    for (name, value) in unmet {
+      expect lows(people.acme, "{name}={value}").is_empty()
+      for sent in spellings(name, value) {
+        for query in [sent, "limit=5&&{sent}&after="] {
+          reply = people.acme.get("/blocks?{query}")
+          expect (query, reply.status() == 400 or reply.int_at("total") == 0) == (query, true)
+        }
+      }
+    }
+  })
+}
+
+type Word = Text where it.size <= 40
+type Parameters = List<(Word, Word)> where it.size <= 20
+
+test "a search names any parameter that README.md doesn't list" (parameters: Parameters) {
+  set_time_limit(5m)
+  listed = unmet.map(((name, _)) => name) + ["sort", "limit", "after"]
+  scenes.with_server(() => {
+    admin = signed_in("admin")
+    for (name, value) in parameters {
+      if listed.has(name) { continue }
+      reply = admin.get("/blocks?cell=5&{name.percent_encode()}={value.percent_encode()}")
+      expect reply.status() == 400
+      expect (json.parse(reply.body).at("field").opt_text() else "") == name
+    }
+  })
+}
