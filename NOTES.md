@@ -7,8 +7,6 @@
 - **How much may one operator store?** The only limit is on its licences, which can come to hundreds
   of GB, and every block slows everyone's broad searches. Ended licences count, so a runaway script
   can use up the quota for good.
-- **Should a search refuse a parameter that it doesn't know?** Taken as no. So `cells=5`, for
-  `cell=5`, is ignored, as is an empty `holder`, `licence` or date, and the search finds too much.
 - **Is the duplex gap measured between like edges?** Taken as yes: the downlink is the uplink moved
   up by the gap. It isn't the empty space between the uplink's top and the downlink's bottom.
 - **May an uplink be wider than the gap?** Its downlink would then lie partly on top of it. The spec
@@ -41,6 +39,7 @@
 10. Once staff have disabled someone, no key that the person made can begin a request, however busy
     it is. That includes a key that they were making at that moment.
 11. Nobody but staff and my own people can list or revoke my keys, and no list shows a key's secret.
+12. A search applies every condition that I send, or is refused.
 
 ## Other rules
 - The raster runs below the origin as well as above it.

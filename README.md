@@ -70,6 +70,9 @@ parameter is optional:
 | `sort` | In an order such as `-expires_on,low_hz`. The other keys are `high_hz`, `width_hz`, `link`, `status`, `holder` and `licence` |
 | `limit`, `after` | Up to 100 at a time, after the page whose `next` this is |
 
+A search gets 400 for any other parameter, or for an empty one apart from `sort` and `after`, and the
+reply's `field` names it. It also gets 400 if `expires_from` is later than `expires_to`.
+
 Frequencies are whole hertz, up to 3,000 GHz. An operator may have 100,000 licences, a licence 100
 blocks and a block 10,000 cells, in a request of up to 2 MB. A search may name 1,000 cells.
 

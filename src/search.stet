@@ -1,14 +1,17 @@
 // What a client searches for, and the filter and sort order that it stands for.
 import error
 import filters { Filter, Sort, Value }
+import url
 import server/http
 import ./block { Block, Cell, Hertz, max_hertz }
 import ./holding { Expiry, Status }
 
 type WantedCells = List<Cell> where it.size <= 1_000, "can't be given over 1,000 times"
 
+type Filled = Text where not it.is_empty(), "can't be empty"
+
 // A block is found if it meets every condition that's given. Both expiry dates are inclusive. A
-// range of no width is refused, since it would find nothing and so look free.
+// range with no width or no days is refused, since it would find nothing and so look free.
 pub data Search {
   low_hz: Hertz = 0,
   high_hz: Hertz = max_hertz,
@@ -16,12 +19,42 @@ pub data Search {
   status: List<Status> = [],
   expires_from: Expiry? = none,
   expires_to: Expiry? = none,
-  holder: Text? = none,
-  licence: Text? = none,
+  holder: Filled? = none,
+  licence: Filled? = none,
   sort: Text = "low_hz,high_hz",
-} where low_hz < high_hz, "must have low_hz below high_hz"
+}
+  where low_hz < high_hz, "must have low_hz below high_hz",
+    are_in_order(expires_from, expires_to), "can't have expires_from after expires_to"
 
-pub Search is http.Query
+fn are_in_order(from: Expiry?, to: Expiry?) -> Bool {
+  not (from is some(first) and to is some(last) and last < first)
+}
+
+// An empty value isn't taken for one that was left out, which would find too much.
+pub Search is http.Query { null_is_none = false }
+
+// The fields of a Search, and of its paging.
+const parameters: [Str] = [
+  "low_hz", "high_hz", "cell", "status", "expires_from", "expires_to", "holder", "licence", "sort",
+  "limit", "after",
+]
+
+// A handler that takes this refuses any other parameter. The library would ignore it, so a search
+// with a misspelt condition would find too much.
+pub type NoOtherParameters {}
+
+pub NoOtherParameters is http.Input {
+  source = :request
+  fn read(request: http.Request, _name: Str) -> NoOtherParameters {
+    for sent in url.parse_query(request.target().cut('?').1 else "") {
+      if not parameters.has(sent.name) {
+        fail error.with_field(error.bad_request("isn't one of a search's parameters"), sent.name)
+      }
+    }
+
+    NoOtherParameters {}
+  }
+}
 
 // Returns every condition but the cells, because a filter can't look into an array.
 pub fn Search.filter(self) -> Filter {

@@ -11,7 +11,7 @@ import server/verbs { Verbs }
 import ./access { Entry, Reader }
 import ./block { Cells, Hertz, Link }
 import ./holding { Expiry, Status }
-import ./search { Search }
+import ./search { NoOtherParameters, Search }
 
 pub fn add_routes(edit router: http.Router<Text>) { router.query("GET /blocks", find_blocks) }
 
@@ -50,7 +50,13 @@ spec fn is_only_occupancy(found: Found) -> Bool {
 // `total` counts the blocks on all pages, and `next` is the `after` of the next page.
 data Results is Json { items: List<Found>, total: Int, next: Text? }
 
-fn find_blocks(reader: Reader, edit tx: Tx, search: Search, paging: owned.Wanted<100>) -> Results {
+fn find_blocks(
+  reader: Reader,
+  edit tx: Tx,
+  _: NoOtherParameters,
+  search: Search,
+  paging: owned.Wanted<100>,
+) -> Results {
   // Whatever the database returns, a block has details only if it names a holder who isn't a rival.
   claim if succeeds {
     every item in result.items {
