@@ -159,6 +159,28 @@ test "staff's key routes are for staff alone, and need the key's own operator" {
   })
 }
 
+test "an operator may have 1,000 keys, whoever made them" {
+  set_time_limit(10m)
+  with_keys(given => {
+    for _ in 0..997 {
+      expect scenes.add_key(given.ann, password_of("acme")).status() == 201
+    }
+
+    refused = scenes.add_key(given.amy, password_of("amy"))
+    expect refused.status() == 409 and refused.text_at("code") == "too_many_keys"
+    expect scenes.add_key(given.bob, password_of("bolt")).status() == 201
+
+    expect given.ann.delete("/keys/{given.a1.text_at("id")}").status() == 204
+    last = scenes.add_key(given.amy, password_of("amy"))
+    expect last.status() == 201 and scenes.add_key(given.amy, password_of("amy")).status() == 409
+
+    // A disabling reaches every one of them, and makes room.
+    expect disable_maker(given.admin, given.a1).status() == 204
+    expect ids_in(given.amy.get("/keys")) == [given.m1.text_at("id"), last.text_at("id")]
+    expect scenes.add_key(given.amy, password_of("amy")).status() == 201
+  })
+}
+
 type Ending = revoke_key | revoke_as_staff | log_out | new_password | disable_account
 
 // The loser of a deadlock is run again, but against a caller who stays busy it can lose every time.
