@@ -1,26 +1,8 @@
 # Notes
 
 ## Open questions about the spec
-- **Are staff trusted not to act as an operator?** Taken as yes. Any of them can add an account for
-  an operator, choose its password and log in to it. They can add staff too, and an account keeps
-  working after whoever added it is disabled.
-- **How much may one operator store?** The only limit is on its licences, which can come to hundreds
-  of GB, and every block slows everyone's broad searches. Ended licences count, so a runaway script
-  can use up the quota for good.
-- **Is the duplex gap measured between like edges?** Taken as yes: the downlink is the uplink moved
-  up by the gap. It isn't the empty space between the uplink's top and the downlink's bottom.
-- **May an uplink be wider than the gap?** Its downlink would then lie partly on top of it. The spec
-  doesn't forbid that, but it's refused, as the safer choice.
-- **Is a filing refused if it overlaps a block in the register?** Taken as no, since the spec refuses
-  only for raster and pairing. Nor does a filing wait for approval. Staff can revoke it.
-- **Does a licence end by itself at its expiry?** Taken as no. If its blocks left a rival's search on
-  that day, the search would give the date away. They stay occupied until staff end the licence.
-- **What does a search by expiry, holder or licence number do with rivals' blocks?** It leaves them
-  all out, as blocks that have no such field. So such a search doesn't show what's free.
-- **Who sets the expiry?** The filing gives it, and any date is taken, even one in the past or the
-  year 9999. After that only staff can.
-- **Is there one plan, or one for each band?** One for the whole register. The first filing fixes
-  it for good, even if that licence is later ended.
+- **Should a search refuse a request that has a body?** Taken as no. Its conditions are the query's
+  parameters, so any that are sent as JSON or a form in the body of `GET /blocks` aren't read.
 
 ## Rules that must always hold
 1. Every block in the register starts and ends a whole number of steps from the plan's origin.
@@ -42,6 +24,20 @@
 12. A search applies every condition that I send, or is refused.
 
 ## Other rules
+- Staff are trusted not to act as an operator. Any of them can add an account for one, choose its
+  password and log in to it. They can add staff too, and an account keeps working after whoever
+  added it is disabled.
+- The only limit on an operator's storage is the number of its licences, and ended ones count.
+- There's one plan for the whole register. The first filing fixes it for good, even if that licence
+  is later ended.
+- The duplex gap is between like edges: the downlink is the uplink moved up by the gap. An uplink
+  that's wider than the gap is refused.
+- A filing may overlap other blocks, and doesn't wait for approval. It may give any expiry, even one
+  in the past.
+- A licence doesn't end by itself, or a rival's search would give its expiry away. Its blocks stay
+  occupied until it's surrendered, or staff end it.
+- A search by expiry, holder or licence number leaves rivals' blocks out, so it doesn't show what's
+  free.
 - The raster runs below the origin as well as above it.
 - A plan's duplex gap has to be a whole number of steps.
 - A pair's two blocks may cover different cells, and the blocks of one licence may overlap.
@@ -55,7 +51,7 @@
 - A block that an amendment sends again unchanged keeps its place among those ties.
 - All of an operator's people have the same rights. Its keys can file, amend, surrender and read,
   but can't manage keys.
-- A key keeps working if its maker changes their password. An operator may have 1,000 keys.
+- A key keeps working if its maker changes their password.
 - Disabling someone leaves their colleagues' keys and the operator's licences alone. If it's cut
   short, their keys may have stopped but still be listed, as not `active`, until it's sent again.
 - Logging out, changing a password and revoking a key don't wait for a turn.

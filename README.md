@@ -73,8 +73,9 @@ parameter is optional:
 A search gets 400 for any other parameter, or for an empty one apart from `sort` and `after`, and the
 reply's `field` names it. It also gets 400 if `expires_from` is later than `expires_to`.
 
-Frequencies are whole hertz, up to 3,000 GHz. An operator may have 100,000 licences, a licence 100
-blocks and a block 10,000 cells, in a request of up to 2 MB. A search may name 1,000 cells.
+Frequencies are whole hertz, up to 3,000 GHz. An operator may have 1,000 keys and 100,000 licences, a
+licence 100 blocks and a block 10,000 cells, in a request of up to 2 MB. A search may name 1,000
+cells.
 
 ## How sure it is
 ### Proved
@@ -113,6 +114,7 @@ Searching:
 ### Checked
 - On every save, the plan's rules are checked again, and the licence is read back and compared.
 - The database refuses to edit the plan's row, or to delete it once a licence refers to it.
+- The database stops an account's keys in the transaction that disables it.
 - The compiler allows only four functions to send writes of their own. One saves licences, and the
   others save the plan, operators and accounts.
 
@@ -125,6 +127,10 @@ Searching:
   How long a search takes isn't covered.
 - An operator can't read or change a rival's licence, and sessions and keys end when they should,
   even while they're busy.
+- Disabling someone revokes every key that they made, and no other. That's tried for generated
+  histories of people and keys, in races, and on a database from an older version.
+- Only staff and an operator's own people can list or revoke its keys, and it can have 1,000.
+- A search that has an unknown or empty parameter, or its dates in the wrong order, is refused.
 - One operator's slow requests don't hold up anyone else's.
 - Reading requests, writing replies, and loading, locking and saving a licence, even with retries,
   restarts and racing scripts.
