@@ -48,7 +48,7 @@ pub NoOtherParameters is http.Input {
   fn read(request: http.Request, _name: Str) -> NoOtherParameters {
     for sent in url.parse_query(request.target().cut('?').1 else "") {
       if not parameters.has(sent.name) {
-        fail error.with_field(error.bad_request("isn't one of a search's parameters"), sent.name)
+        fail error.with_field(error.bad_request("it isn't one of a search's parameters"), sent.name)
       }
     }
 
