@@ -1,8 +1,9 @@
 # Notes
 
 ## Open questions about the spec
-- **Should a search refuse a request that has a body?** Taken as no. Its conditions are the query's
-  parameters, so any that are sent as JSON or a form in the body of `GET /blocks` aren't read.
+- **May I file again over a clash that I already have?** Taken as no. Only an amendment keeps a
+  clash, and only where that same licence holds the spectrum. What my other licences hold doesn't
+  count, and nor does what an ended licence held before staff restore it.
 
 ## Rules that must always hold
 1. Every block in the register starts and ends a whole number of steps from the plan's origin.
@@ -10,8 +11,8 @@
    as wide as the uplink and exactly the duplex gap above it.
 3. My search finds a block exactly when it shares some width of my range and one of my cells. A
    block that only touches my range's edge isn't found.
-4. A rival never learns my name, licence numbers or expiry dates from a search: not from its rows,
-   its counts, its order or its pages.
+4. A rival never learns my name, licence numbers or expiry dates from a search, from `GET /free` or
+   from a refusal: not from its rows, its counts, its order or its pages.
 5. Nobody but my people and keys amends my blocks, and an amendment is saved whole or not at all.
 6. Once my filing or amendment is accepted, my licence holds exactly the blocks and cells that I sent.
 7. Only staff change a licence's expiry, or bring it back once it has ended.
@@ -21,7 +22,11 @@
 10. Once staff have disabled someone, no key that the person made can begin a request, however busy
     it is. That includes a key that they were making at that moment.
 11. Nobody but staff and my own people can list or revoke my keys, and no list shows a key's secret.
-12. A search applies every condition that I send, or is refused.
+12. A search, or `GET /free`, applies every condition that I send, or is refused. So it's refused if
+    it has a body.
+13. No change makes me share a frequency in a cell with a rival, unless we shared it just before.
+    When rivals race for the same free spectrum, exactly one gets it.
+14. `GET /free` offers me nothing that's in use, and hides nothing free that I asked for.
 
 ## Other rules
 - Staff are trusted not to act as an operator. Any of them can add an account for one, choose its
@@ -32,8 +37,14 @@
   is later ended.
 - The duplex gap is between like edges: the downlink is the uplink moved up by the gap. An uplink
   that's wider than the gap is refused.
-- A filing may overlap other blocks, and doesn't wait for approval. It may give any expiry, even one
-  in the past.
+- A filing may overlap its operator's own blocks, and doesn't wait for approval. It may give any
+  expiry, even one in the past.
+- A filing, an amendment or a restoring may wait briefly while a rival's is saved, even if they're
+  for different spectrum. Renewing and ending a licence don't wait for that.
+- With `clashing=true`, the other parameters choose among the blocks that clash. The clash itself
+  may be at another frequency, or in another of the block's cells.
+- If spectrum is freed between two pages of `GET /free`, a span that has grown may come again. None
+  that stayed free is skipped.
 - A licence doesn't end by itself, or a rival's search would give its expiry away. Its blocks stay
   occupied until it's surrendered, or staff end it.
 - A search by expiry, holder or licence number leaves rivals' blocks out, so it doesn't show what's
