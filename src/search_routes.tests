@@ -214,6 +214,18 @@ test "a search is refused, by name, for a parameter that it doesn't know or that
   })
 }
 
+test "a search is refused if it has a body, of any kind or size" {
+  scenes.with_keys(given => {
+    for client in [given.ann, given.admin, scenes.script_with(given.a1)] {
+      expect client.call("GET", "/blocks", "cell=5", :form).status() == 400
+      expect client.call("GET", "/blocks", `{"cell":5}`).status() == 400
+      expect client.call("GET", "/blocks", " ", :text).status() == 400
+      expect client.call("GET", "/blocks", "cell=5&".repeat(10_000), :form).status() == 400
+      expect client.call("GET", "/blocks", "").status() == 200
+    }
+  })
+}
+
 test "expiry dates can't be in the wrong order, but may be the same" {
   scenes.with_keys(given => {
     expect given.ann.get("/blocks?expires_from=2040-01-02&expires_to=2040-01-01").status() == 400

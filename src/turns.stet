@@ -16,6 +16,10 @@ const max_wait = 25s
 // These shut a caller out, so they mustn't wait behind that caller's requests.
 const ways_to_end_access: [Str] = ["/logout", "/password", "/keys/:id", "/operators/:code/keys/:id"]
 
+// Conditions that were sent to these in a body would be ignored. A GET's handler can't see its
+// body, so that's refused here.
+const searches: [Str] = ["/blocks"]
+
 pub data TakingTurns {}
 
 pub TakingTurns is http.Order<Text> {
@@ -24,6 +28,11 @@ pub TakingTurns is http.Order<Text> {
     route = arrived.require_route()
     if ways_to_end_access.has(arrived.pattern(route)) { return arrived.run(steps, route) }
     caller = arrived.caller() else return arrived.run(steps, route)
+    if searches.has(arrived.pattern(route)) {
+      arrived.read_body(steps, 0) catch error.Error { status: 413, .. } {
+        fail error.bad_request("A search can't have a body. Send its conditions in the query.")
+      }
+    }
 
     // Each of the staff has a queue of their own.
     queue = access.operator_id_of(caller) else caller
