@@ -76,7 +76,7 @@ pub spec fn has_link(blocks: [Block]) -> Bool {
   any each in blocks { each.link is :uplink or each.link is :downlink }
 }
 
-spec fn is_whole_steps(plan: Plan, edge: Int) -> Bool {
+pub spec fn is_whole_steps(plan: Plan, edge: Int) -> Bool {
   steps = (edge - plan.origin_hz) / plan.step_hz
   edge == plan.origin_hz + steps * plan.step_hz
 }
