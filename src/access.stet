@@ -18,6 +18,7 @@ import ./block { Cell, Cells, Hertz, Link }
 import ./database { accounts }
 import ./holding { Expiry, Licence, Status }
 import ./plan { Plan }
+import ./span { Span }
 
 // ## Callers
 
@@ -122,6 +123,11 @@ Plans is tables.Unowned {
 
 // There's one row at most.
 pub fn plans() -> sql.Rows<StoredPlan> { Plans.readable() }
+
+pub fn current_plan(edit tx: Tx) -> StoredPlan {
+  tx.one<StoredPlan>("select * from {plans()}")
+    else fail error.conflict("Staff haven't set the band plan yet.", code: "no_plan")
+}
 
 pub fn plans_for_staff(staff: Staff<Text>) -> sql.Writable<Plans, sql.Everyone> {
   Plans.whole().for_staff(staff)
@@ -311,7 +317,8 @@ fn rivals_occupancy(operator: Operator) -> sql.Rows<Occupancy> {
 
 // ## Matching cells
 
-pub const sql_functions: List<declared.Allowed> = tables.views_and_functions(["wide_blocks_in"])
+pub const sql_functions: List<declared.Allowed> =
+  tables.views_and_functions(["wide_blocks_in", "spans_used_in"])
 
 // A block is wide if its cells take more than this as JSON, which Postgres knows without reading
 // them.
@@ -340,4 +347,11 @@ pub fn shares_a_cell(wanted: [Cell]) -> sql.Where<Entry> {
       else id in (select wide_blocks_in({wanted}::bigint[], {max_narrow_bytes}))
     end
     """
+}
+
+// Returns the spans of active licences' blocks that overlap `range` in any of the cells. They're
+// the same for every reader, and a search would show each of them.
+pub fn spans_in_use(_: Reader, edit tx: Tx, cells: [Cell], range: Span) -> List<Span> {
+  tables.any_views_and_functions()
+  tx.all<Span>("select * from spans_used_in({cells}::bigint[], {range.low_hz}, {range.high_hz})")
 }

@@ -43,6 +43,7 @@ fn searches_naming(licences: [Reply]) -> List<Text> {
 // Returns each search at every page size, so that each row's cursor is compared too.
 fn search_paths() -> List<Text> {
   searches.flat_map(query => List.filled_by(5, i => "/blocks?limit={i + 1}&{query}"))
+    + ["/free?low_hz=0&high_hz=900&cell=1&limit=1", "/free?low_hz=0&high_hz=900&cell=1&paired=true"]
 }
 
 // These have nothing to do with the register, and each would take two more runs of the scene.
@@ -216,6 +217,7 @@ fn set_up_operator(name: Str) -> Customer {
   _ = scenes.add_key(person, password_of(name))
   _ = scenes.amend(person, scenes.file(person, [span(703, 708)]), [span(713, 718)])
   _ = scenes.amend(script, scenes.file(script, scenes.pair(703, 758)), scenes.pair(708, 763))
+  _ = person.get("/free?low_hz=700&high_hz=800&cell=1")
   _ = scenes.add_account(admin, "clerk-for-{name}", none)
   Customer {
     people: [person, script],
@@ -229,8 +231,9 @@ test "each route keeps operators apart" {
   set_time_limit(15m)
   access_test.run(with_plan, set_up_operator, [
     :shared("GET /plan"),
-    // It's meant to show rivals' spans. The tests above check that it shows nothing more.
+    // These are meant to show rivals' spans. The tests above check that they show nothing more.
     :shared_reply("GET /blocks"),
+    :shared_reply("GET /free"),
   ])
 }
 

@@ -125,6 +125,28 @@ pub Migrations is db.Schema {
       "delete_keys_of_disabled",
       "delete from st_key where maker in (select id from st_member where disabled)",
     ).ignorable(),
+    // As in `wide_blocks_in`, the index of cells is Postgres's only choice. It would take the index
+    // of frequencies if that could serve the range or the grouping, and then read every block's
+    // cells. Many blocks have the same span, and one active licence among them is enough.
+    db.step(
+      "create_spans_used_in",
+      """
+        create function spans_used_in(wanted bigint[], from_hz bigint, to_hz bigint)
+          returns table (low_hz bigint, high_hz bigint)
+          language sql stable set enable_seqscan = off set jit = off set work_mem = '64MB'
+          begin atomic
+            with found as materialized (
+              select low_hz, high_hz, licence_id
+              from generate_series(1, cardinality(wanted), 32) first
+              join block on cell_numbers && wanted[first : first + 31]
+              where int8range(low_hz, high_hz) && int8range(from_hz, to_hz))
+            select low_hz, high_hz from found group by low_hz, high_hz
+            having exists (
+              select from unnest(array_agg(licence_id)) number
+              where (select status from licence where id = number) = 'active');
+          end
+        """,
+    ).ignorable(),
   ]
 
   plain = access.sql_functions

@@ -63,11 +63,16 @@ fn Wish.gaps(self, band_plan: Plan, used: [Span]) -> List<Span> {
   claim span.are_apart(result)
   claim every gap in result { is_open(self, band_plan, used, gap) }
   claim every other: Span {
-    if is_open(self, band_plan, used, other) { any gap in result { span.is_inside(other, gap) } }
+    if is_open(self, band_plan, used, other) {
+      any gap in result { span.is_inside(other, gap) }
+    }
   }
 
   var blocked = copy used
-  if @is_paired { blocked.append(blocked_uplinks(used, band_plan.duplex_gap_hz)) }
+  if @is_paired {
+    blocked.append(blocked_uplinks(used, band_plan.duplex_gap_hz))
+  }
+
   prove every hz in 0..max_hertz {
     span.covers(blocked, hz) != is_usable(self, band_plan, used, hz)
   }

@@ -13,6 +13,7 @@ import server/slots
 import ./access
 import ./account_routes
 import ./database
+import ./free_routes
 import ./key_routes
 import ./licence_routes
 import ./plan_routes
@@ -38,6 +39,7 @@ fn add_routes(edit router: http.Router<Text>) {
   router.with(access.accepts_keys, group => {
     licence_routes.add_routes(edit group)
     search_routes.add_routes(edit group)
+    free_routes.add_routes(edit group)
   })
 
   router.health("/healthz", () => true)

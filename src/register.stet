@@ -44,8 +44,7 @@ fn keep_staff_rules(edit held: Holding, current: StoredPlan, change: Change) {
 
 // Locks a holding, calls `change` on it, and saves the difference.
 fn update(edit tx: Tx, key: db_group.Key, change: Change) {
-  current = tx.one<StoredPlan>("select * from {access.plans()}")
-    else fail error.conflict("Staff haven't set the band plan yet.", code: "no_plan")
+  current = access.current_plan(edit tx)
   _ = db_group.update(
     edit tx,
     key,

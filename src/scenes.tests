@@ -174,3 +174,42 @@ pub fn with_keys(scene: fn(Keyed)) {
     })
   })
 }
+
+// Acme holds the pair P in cells 5 and 6. Bolt holds U in cell 6, and V in cell 7. Cora holds
+// nothing.
+pub data Rivals {
+  admin: TestClient,
+  acme: TestClient,
+  bolt: TestClient,
+  cora: TestClient,
+  p: Reply,
+  u: Reply,
+  v: Reply,
+}
+
+pub fn with_rivals(scene: fn(Rivals)) {
+  with_register(people => {
+    Register { admin, acme, bolt } = people
+    scene(Rivals {
+      admin,
+      acme,
+      bolt,
+      cora: add_operator(admin, "cora"),
+      p: file(acme, pair_in(703, 713, [5, 6])),
+      u: file(bolt, [span(723, 728, [6])]),
+      v: file(bolt, [span(773, 778, [7])]),
+    })
+  })
+}
+
+// An uplink, and its downlink under the sample plan.
+pub fn pair_in(low_hz: Int, high_hz: Int, cells: List<Int>) -> List<Sent> {
+  [
+    Sent { link: "uplink", low_hz, high_hz, cells },
+    Sent { link: "downlink", low_hz: low_hz + 55, high_hz: high_hz + 55, cells },
+  ]
+}
+
+pub fn surrender(client: TestClient, licence: Reply) -> Reply {
+  client.post("{path_of(licence)}/surrender", "")
+}

@@ -6,7 +6,7 @@ import server/http
 import ./block { Block, Cell, Hertz, max_hertz }
 import ./holding { Expiry, Status }
 
-type WantedCells = List<Cell> where it.size <= 1_000, "can't be given over 1,000 times"
+pub type WantedCells = List<Cell> where it.size <= 1_000, "can't be given over 1,000 times"
 
 type Filled = Text where not it.is_empty(), "can't be empty"
 
@@ -33,26 +33,30 @@ fn are_in_order(from: Expiry?, to: Expiry?) -> Bool {
 // An empty value isn't taken for one that was left out, which would find too much.
 pub Search is http.Query { null_is_none = false }
 
-// The fields of a Search, and of its paging.
-const parameters: [Str] = [
-  "low_hz", "high_hz", "cell", "status", "expires_from", "expires_to", "holder", "licence", "sort",
-  "limit", "after",
-]
+// A query whose parameters are listed. Those of paging are left out.
+pub trait Listed { const parameters: [Str] }
+
+pub Search is Listed {
+  parameters = [
+    "low_hz", "high_hz", "cell", "status", "expires_from", "expires_to", "holder", "licence",
+    "sort",
+  ]
+}
 
 // A handler that takes this refuses any other parameter. The library would ignore it, so a search
 // with a misspelt condition would find too much.
-pub type NoOtherParameters {}
+pub type NoOtherParameters<Q: Listed> {}
 
-pub NoOtherParameters is http.Input {
+pub NoOtherParameters<Q: Listed> is http.Input {
   source = :request
-  fn read(request: http.Request, _name: Str) -> NoOtherParameters {
+  fn read(request: http.Request, _name: Str) -> NoOtherParameters<Q> {
     for sent in url.parse_query(request.target().cut('?').1 else "") {
-      if not parameters.has(sent.name) {
+      if not (Q.parameters.has(sent.name) or sent.name == "limit" or sent.name == "after") {
         fail error.with_field(error.bad_request("it isn't one of a search's parameters"), sent.name)
       }
     }
 
-    NoOtherParameters {}
+    NoOtherParameters<Q> {}
   }
 }
 

@@ -53,7 +53,7 @@ data Results is Json { items: List<Found>, total: Int, next: Text? }
 fn find_blocks(
   reader: Reader,
   edit tx: Tx,
-  _: NoOtherParameters,
+  _: NoOtherParameters<Search>,
   search: Search,
   paging: owned.Wanted<100>,
 ) -> Results {

@@ -11,7 +11,10 @@ pub Span is Row
 
 // Returns what's left of `range` without `used`, which may overlap and be in any order.
 pub fn gaps(range: Span, used: [Span]) -> List<Span> {
-  claim every hz: Int { covers(result, hz) == (has(range, hz) and not covers(used, hz)) }
+  claim every hz: Int {
+    covers(result, hz) == (has(range, hz) and not covers(used, hz))
+  }
+
   claim are_apart(result) and every gap in result { is_inside(gap, range) }
 
   // No gap is split in two.
@@ -27,7 +30,10 @@ pub fn gaps(range: Span, used: [Span]) -> List<Span> {
     invariant range.low_hz <= from and are_apart(found)
     invariant every gap in found { is_inside(gap, range) and gap.high_hz < from }
     invariant every passed in in_order[..i] { passed.high_hz <= from }
-    invariant every gap in found { every other in in_order { not overlap(gap, other) } }
+    invariant every gap in found {
+      every other in in_order { not overlap(gap, other) }
+    }
+
     invariant every hz in range.low_hz..min(from, range.high_hz) {
       covers(found, hz) or covers(used, hz)
     }
@@ -42,7 +48,9 @@ pub fn gaps(range: Span, used: [Span]) -> List<Span> {
     if every hz in part.low_hz..part.high_hz { covers(found, hz) } {
       any gap in found { is_inside(part, gap) }
     }
-  } by { is_in_one(found, part) }
+  } by {
+    is_in_one(found, part)
+  }
 
   found
 }
@@ -58,7 +66,11 @@ proof fn is_in_one(spans: [Span], part: Span) {
 // ## For claims
 
 pub spec fn has(span: Span, hz: Int) -> Bool { span.low_hz <= hz < span.high_hz }
-pub spec fn covers(spans: [Span], hz: Int) -> Bool { any each in spans { has(each, hz) } }
+
+pub spec fn covers(spans: [Span], hz: Int) -> Bool {
+  any each in spans { has(each, hz) }
+}
+
 pub spec fn overlap(a: Span, b: Span) -> Bool { a.low_hz < b.high_hz and b.low_hz < a.high_hz }
 
 pub spec fn is_inside(part: Span, whole: Span) -> Bool {
@@ -67,5 +79,7 @@ pub spec fn is_inside(part: Span, whole: Span) -> Bool {
 
 // They're lowest first, and no two touch.
 pub spec fn are_apart(spans: [Span]) -> Bool {
-  every j in 0..spans.size { every i in 0..j { spans[i].high_hz < spans[j].low_hz } }
+  every j in 0..spans.size {
+    every i in 0..j { spans[i].high_hz < spans[j].low_hz }
+  }
 }

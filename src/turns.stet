@@ -18,7 +18,7 @@ const ways_to_end_access: [Str] = ["/logout", "/password", "/keys/:id", "/operat
 
 // Conditions that were sent to these in a body would be ignored. A GET's handler can't see its
 // body, so that's refused here.
-const searches: [Str] = ["/blocks"]
+const searches: [Str] = ["/blocks", "/free"]
 
 pub data TakingTurns {}
 
