@@ -11,10 +11,11 @@ import server/declared
 import server/http { MaybeStaff, SignedIn, Staff }
 import server/members_sql
 import server/owned
+import server/row
 import server/row_ids { Id }
 import server/tables { Admits, OfTenant }
 import server/verbs
-import ./block { Cell, Cells, Hertz, Link }
+import ./block { Block, Cell, Cells, Hertz, Link }
 import ./database { accounts }
 import ./holding { Expiry, Licence, Status }
 import ./plan { Plan }
@@ -247,19 +248,23 @@ pub fn blocks(reader: Reader) -> sql.Rows<Blocks> {
   }
 }
 
-// The only way to write these tables is as a group. Under a rival's number, the group is empty.
-pub fn holding_key(operator: Operator, number: Str) -> db_group.Key {
+// The only way to write these tables is as a group.
+pub check HoldingKey { pub readonly group: db_group.Key, holder_id: Text, number: Text }
+
+// Under a rival's number, the group is empty.
+pub fn holding_key(operator: Operator, number: Str) -> HoldingKey {
   key_in(operator.tenant, number)
 }
 
-pub fn holding_key_for_staff(_: Staff<Text>, edit tx: Tx, number: Str) -> db_group.Key {
+pub fn holding_key_for_staff(_: Staff<Text>, edit tx: Tx, number: Str) -> HoldingKey {
   key_in(error.found(owned.owner_by_row_in(edit tx, Licences.whole(), "id", number)), number)
 }
 
-fn key_in(holder: owned.Tenant, number: Str) -> db_group.Key {
-  db_group.owned_tables(Licences.writable(holder))
+fn key_in(holder: owned.Tenant, number: Str) -> HoldingKey {
+  group = db_group.owned_tables(Licences.writable(holder))
     .with_table(Blocks.writable(holder))
     .key(["{number}"])
+  HoldingKey { group, holder_id: holder.id, number }
 }
 
 // ## What a search reads
@@ -354,4 +359,86 @@ pub fn shares_a_cell(wanted: [Cell]) -> sql.Where<Entry> {
 pub fn spans_in_use(_: Reader, edit tx: Tx, cells: [Cell], range: Span) -> List<Span> {
   tables.any_views_and_functions()
   tx.all<Span>("select * from spans_used_in({cells}::bigint[], {range.low_hz}, {range.high_hz})")
+}
+
+// ## Looking for clashes
+// Cells are most of the register, so blocks are listed without them, and then read in batches.
+
+// A block that may be in use. `bytes` is the size of its cells.
+pub data Listed is Row { id: Text, first_cell: Cell, bytes: Int }
+
+data Placed is Row {
+  id: Text,
+  licence_id: Text,
+  low_hz: Hertz,
+  high_hz: Hertz,
+  cells: json.AsText<Cells>,
+  cell_numbers: List<Cell>,
+}
+
+fn rivals_of(key: HoldingKey) -> sql.Rows<Placed> {
+  Blocks.whole().any_owner_read<Placed>("holder <> {key.holder_id}")
+}
+
+fn listed(edit tx: Tx, rows: sql.Rows<Placed>) -> List<Listed> {
+  tx.all<Listed>("""
+    select id, cell_numbers[1] as first_cell, octet_length(cells) as bytes from {rows} placed
+    order by first_cell
+    """)
+}
+
+// This has to be spelled as it is in the index block_by_extent.
+const extent: Sql = """
+  box(
+    point(cell_numbers[1], low_hz),
+    point(cell_numbers[cardinality(cell_numbers)] + 0.5, high_hz - 0.5))
+  """
+
+// Lists every rival's block that could overlap one of the licence's, by its first cell.
+pub fn rivals_near(edit tx: Tx, key: HoldingKey) -> List<Listed> {
+  own = Blocks.whole().any_owner_read<Placed>("licence_id = {key.number}")
+  listed(edit tx, rivals_of(key).where("{extent} && any(array(select {extent} from {own} own))"))
+}
+
+pub data InUse is Row { id: Text, block: Block }
+
+data LicenceStatus is Row { id: Text, status: Status }
+
+// Reads the listed blocks, apart from any that have gone or whose licences aren't active.
+pub fn in_use(edit tx: Tx, batch: [Listed]) -> List<InUse> {
+  statuses = Licences.whole().any_owner_read<LicenceStatus>("true")
+  wanted = Blocks.whole().any_owner_read<Placed>("id = any({batch.map(each => each.id)}::text[])")
+  tx.all<InUse>("""
+    select id, 'unpaired' as link, low_hz, high_hz, cells from {wanted} placed
+    where (select status from {statuses} held where held.id = placed.licence_id) = 'active'
+    """)
+}
+
+// ## Grants
+// A grant is a change that puts blocks into use. Each licence has the number of its latest. They're
+// numbered under a lock that's held until the commit, so they're committed in order.
+
+type Grants {}
+Grants is tables.Shared { name = "licence_grant" }
+
+pub fn latest_grant(edit tx: Tx) -> Int {
+  row.required(tx.one<Int>("select coalesce(max(number), 0) from {Grants.rows()}"))
+}
+
+// Waits for any other grant to be committed, and keeps later ones waiting.
+pub fn add_grant(edit tx: Tx, key: HoldingKey) {
+  tx.execute("select pg_advisory_xact_lock(hashtext(current_schema() || ' licence_grant'))")
+  tx.execute("""
+    insert into {Grants.rows()} (licence_id, number) values ({key.number}, {latest_grant(edit tx) + 1})
+    on conflict (licence_id) do update set number = excluded.number
+    """)
+}
+
+// Lists the blocks of rivals' licences that have had a later grant, by their first cells.
+pub fn rivals_granted_after(edit tx: Tx, key: HoldingKey, grant: Int) -> List<Listed> {
+  later = Grants.rows().where("number > {grant}")
+  listed(
+    edit tx,
+    rivals_of(key).where("licence_id = any(array(select later.licence_id from {later} later))"),
+  )
 }

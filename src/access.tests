@@ -88,14 +88,15 @@ fn bolt_cannot_tell(
 
     cora = scenes.add_operator(admin, "cora")
     own = scenes.file(people.bolt, [span(703, 708)], "2035-01-01")
-    known = scenes.file(people.acme, [span(703, 713), span(758, 768)], "2035-01-01")
+    known = scenes.file_unchecked(people.acme, [span(703, 713), span(758, 768)], "2035-01-01")
     secret = worlds.secretly_either(
       admin,
       [people.bolt],
       () => first(people, cora),
       () => second(people, cora),
     )
-    expect scenes.amend(people.bolt, own, [span(703, 713)]).status() == 200
+    expect scenes.amend(people.bolt, own, [span(703, 713)]).text_at("code") == "occupied"
+    expect scenes.amend(people.bolt, own, [span(698, 708)]).status() == 200
     match probe {
       :every_route => worlds.also_get(search_paths())
       :every_page => for query in searches + searches_naming([own, known, secret]) {
@@ -108,8 +109,8 @@ fn bolt_cannot_tell(
 test "a rival can't tell a block's holder, expiry or pairing" {
   set_time_limit(15m)
   bolt_cannot_tell(
-    (people, _) => scenes.file(people.acme, scenes.pair(703, 758), "2020-01-01"),
-    (_, cora) => scenes.file(cora, [span(703, 713), span(758, 768)], "2050-01-01"),
+    (people, _) => scenes.file_unchecked(people.acme, scenes.pair(703, 758), "2020-01-01"),
+    (_, cora) => scenes.file_unchecked(cora, [span(703, 713), span(758, 768)], "2050-01-01"),
   )
 }
 
@@ -117,7 +118,7 @@ test "a rival can't tell that an ended licence ever existed" {
   set_time_limit(15m)
   bolt_cannot_tell(
     (people, _) => people.admin.patch(
-      path_of(scenes.file(people.acme, [span(703, 708)])),
+      path_of(scenes.file_unchecked(people.acme, [span(698, 708)])),
       `{"status":"revoked"}`,
     ),
     (people, _) => people.admin.get("/plan"),
@@ -215,9 +216,18 @@ fn set_up_operator(name: Str) -> Customer {
   person = scenes.add_operator(admin, name)
   script = scenes.script_with(scenes.add_key(person, password_of(name)))
   _ = scenes.add_key(person, password_of(name))
-  _ = scenes.amend(person, scenes.file(person, [span(703, 708)]), [span(713, 718)])
-  _ = scenes.amend(script, scenes.file(script, scenes.pair(703, 758)), scenes.pair(708, 763))
-  _ = person.get("/free?low_hz=700&high_hz=800&cell=1")
+
+  // Each operator has a cell of its own, so that they don't clash.
+  cells: List<Int> = [access_test.names.find(name) else panic("the test chooses the names")]
+  single = scenes.file(person, [span(703, 708, cells)])
+  expect scenes.amend(person, single, [span(713, 718, cells)]).status() == 200
+  paired = scenes.file(script, scenes.pair_in(703, 713, cells))
+  expect scenes.amend(script, paired, scenes.pair_in(708, 718, cells)).status() == 200
+  for path in ["/free?low_hz=700&high_hz=800&cell={cells[0]}&paired=true", "/blocks?sort=low_hz"] {
+    next = person.get("{path}&limit=1").text_at("next")
+    expect person.get("{path}&limit=1&after={next}").status() == 200
+  }
+
   _ = scenes.add_account(admin, "clerk-for-{name}", none)
   Customer {
     people: [person, script],

@@ -147,6 +147,25 @@ pub Migrations is db.Schema {
           end
         """,
     ).ignorable(),
+    // A block's cells are in order, so this box holds all of it. The half units keep it clear of
+    // the blocks that it only touches.
+    db.step(
+      "index_blocks_by_extent",
+      """
+        create index concurrently if not exists block_by_extent on block using gist (box(
+          point(cell_numbers[1], low_hz),
+          point(cell_numbers[cardinality(cell_numbers)] + 0.5, high_hz - 0.5)))
+        """,
+    ),
+    // This can't be ignored, because a build that lacks it accepts clashes.
+    db.step(
+      "create_licence_grant",
+      """
+        create table licence_grant (
+          licence_id text primary key references licence on delete cascade,
+          number bigint not null unique)
+        """,
+    ),
   ]
 
   plain = access.sql_functions

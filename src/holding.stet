@@ -24,6 +24,10 @@ pub fn Holding.is_valid(self, band_plan: Plan) -> Bool {
   if @licence is none { @blocks.is_empty() } else { band_plan.refusal(@blocks.values()) is none }
 }
 
+pub fn Holding.in_use(self) -> Map<Text, Block> {
+  if @licence?.status == :active { copy @blocks } else { Map() }
+}
+
 pub fn Holding.file(
   edit self,
   band_plan: Plan,

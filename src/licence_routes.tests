@@ -19,7 +19,7 @@ test "an operator files a licence, and nobody else can" {
     expect filed.text_at("status") == "active" and filed.text_at("expires_on") == "2040-01-01"
     expect filed.json_at("blocks.0")
       == `{"link":"unpaired","low_hz":703,"high_hz":708,"cells":[2,9]}`
-    expect scenes.file(people.bolt, pair(703, 758)).int_at("blocks.size") == 2
+    expect scenes.file(people.bolt, pair(723, 778)).int_at("blocks.size") == 2
 
     expect scenes.file(people.admin, [span(703, 708)]).status() == 403
     expect scenes.file(anonymous(), [span(703, 708)]).status() == 401

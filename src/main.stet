@@ -12,6 +12,7 @@ import server/session_sql
 import server/slots
 import ./access
 import ./account_routes
+import ./clashes
 import ./database
 import ./free_routes
 import ./key_routes
@@ -70,7 +71,7 @@ fn main() {
           port,
           http_config,
           access.sign_in,
-          http.json_errors,
+          clashes.with_taken,
           add_routes,
           order: TakingTurns {},
         )

@@ -17,7 +17,7 @@ data Draft { shape: Shape, layout: Layout, flaw: Flaw }
 type Action =
   | file(is_acme: Bool, draft: Draft, year: Small)
   | amend(by: Party, which: Small, draft: Draft, is_stale: Bool)
-  | move(which: Small, shape: Shape)  // An amendment that's only refused if the licence has ended.
+  | move(which: Small, shape: Shape)  // An amendment that's keeps the plan.
   | surrender(by: Party, which: Small)
   | rule(by: Party, which: Small, status: Small?, year: Small?)
   | crash
@@ -74,18 +74,51 @@ fn holder_refusal(held: Held, by: Party) -> Int? {
   none
 }
 
-fn amend(people: Register, edit held: Held, by: Party, draft: Draft, is_stale: Bool) {
+// Expects a change that has no other fault to be refused exactly if it would make a clash.
+fn is_saved(reply: Reply, status: Int, register: [Held], changed: Held) -> Bool {
+  if model.first_clash(register, changed) is some(place) {
+    expect reply.status() == 409 and reply.text_at("code") == "occupied"
+    expect (reply.int_at("taken.cell"), reply.int_at("taken.hz")) == place
+    return false
+  }
+
+  expect reply.status() == status
+  expect licence_in(reply) == Held { ..changed, number: reply.text_at("number") }
+  true
+}
+
+fn newly_filed(holder: Party, draft: Draft, year: Small) -> Held {
+  Held {
+    number: "",
+    holder: holder.name,
+    status: "active",
+    expires_on: date_in(year),
+    revision: 1,
+    blocks: as_kept(draft.blocks()),
+  }
+}
+
+fn amend(
+  people: Register,
+  edit register: List<Held>,
+  at: Int,
+  by: Party,
+  draft: Draft,
+  is_stale: Bool,
+) {
+  held = register[at]
   revision = if is_stale { held.revision - 1 } else { held.revision }
   body = json.object().put("revision", revision).put("blocks", draft.blocks()).finish()
   reply = client_of(people, by).put("/licences/{held.number}/blocks", body)
   is_lawful = draft.keeps_the_plan() and is_pair(draft.blocks()) == is_pair(held.blocks)
   status = holder_refusal(held, by) else if is_stale { 409 } else if is_lawful { 200 } else { 422 }
-  expect reply.status() == status
-  if status != 200 { return }
+  if status != 200 {
+    expect reply.status() == status and not reply.contains("occupied")
+    return
+  }
 
-  held.blocks = as_kept(draft.blocks())
-  held.revision += 1
-  expect licence_in(reply) == held
+  amended = Held { ..held, blocks: as_kept(draft.blocks()), revision: held.revision + 1 }
+  if is_saved(reply, 200, register, amended) { register[at] = amended }
 }
 
 fn take_action(people: Register, edit register: List<Held>, action: Action) {
@@ -94,27 +127,27 @@ fn take_action(people: Register, edit register: List<Held>, action: Action) {
     :file(is_acme, draft, year) => {
       holder = if is_acme { Party.acme } else { :bolt }
       reply = scenes.file(client_of(people, holder), draft.blocks(), date_in(year))
-      expect reply.status() == if draft.keeps_the_plan() { 201 } else { 422 }
-      if not draft.keeps_the_plan() { return }
-
-      register.push(Held {
-        number: reply.text_at("number"),
-        holder: holder.name,
-        status: "active",
-        expires_on: date_in(year),
-        revision: 1,
-        blocks: as_kept(draft.blocks()),
-      })
-
-      expect licence_in(reply) == register[count]
+      filed = newly_filed(holder, draft, year)
+      if not draft.keeps_the_plan() {
+        expect reply.status() == 422
+      } else if is_saved(reply, 201, register, filed) {
+        register.push(Held { ..filed, number: reply.text_at("number") })
+      }
     }
     :amend(party, which, draft, is_stale) =>
-      amend(people, edit register[which % count], party, draft, is_stale)
+      amend(people, edit register, which % count, party, draft, is_stale)
     :move(which, shape) => {
-      edit held = register[which % count]
+      held = register[which % count]
       holder = Party.from_name(held.holder) else panic("a holder is one of the parties")
       layout = if is_pair(held.blocks) { Layout.pair } else { :single }
-      amend(people, edit held, holder, Draft { shape, layout, flaw: :sound }, is_stale: false)
+      amend(
+        people,
+        edit register,
+        which % count,
+        holder,
+        Draft { shape, layout, flaw: :sound },
+        is_stale: false,
+      )
     }
     :surrender(party, which) => {
       edit held = register[which % count]
@@ -127,7 +160,7 @@ fn take_action(people: Register, edit register: List<Held>, action: Action) {
       expect licence_in(reply) == held
     }
     :rule(party, which, status, year) => {
-      edit held = register[which % count]
+      held = register[which % count]
       var ruled = Held { ..held, revision: held.revision + 1 }, body = json.object()
       if status is some(at) {
         ruled.status = model.statuses[at]
@@ -140,11 +173,11 @@ fn take_action(people: Register, edit register: List<Held>, action: Action) {
       }
 
       reply = client_of(people, party).patch("/licences/{held.number}", body.finish())
-      expect reply.status() == if party is :staff { 200 } else { 403 }
-      if party is not :staff { return }
-
-      held = ruled
-      expect licence_in(reply) == held
+      if party is not :staff {
+        expect reply.status() == 403
+      } else if is_saved(reply, 200, register, ruled) {
+        register[which % count] = ruled
+      }
     }
     :crash => {
       kill()
@@ -162,10 +195,13 @@ test "the server agrees with a plain list of licences" (
 ) {
   set_time_limit(10m)
   with_register(people => {
+    // These were filed under the old version, so they may clash.
     var register = List<Held>()
     for i, shape in first {
       draft = Draft { shape, layout: if i == 0 { :pair } else { :single }, flaw: :sound }
-      take_action(people, edit register, :file(is_acme: i != 1, draft: draft, year: i))
+      holder = if i == 1 { Party.bolt } else { :acme }
+      reply = scenes.file_unchecked(client_of(people, holder), draft.blocks(), date_in(i))
+      register.push(Held { ..newly_filed(holder, draft, i), number: reply.text_at("number") })
     }
 
     for action in actions { take_action(people, edit register, action) }

@@ -27,6 +27,26 @@ pub data Held is Json {
   blocks: List<Sent>,
 }
 
+// ## Clashes
+
+// Each cell and whole hertz that the blocks have.
+fn places(blocks: [Sent]) -> List<(Int, Int)> {
+  blocks.flat_map(each => each.cells.flat_map(cell => {
+    List.filled_by(each.high_hz - each.low_hz, i => (cell, each.low_hz + i))
+  }))
+}
+
+fn places_in_use(licences: [Held]) -> Set<(Int, Int)> {
+  Set.of(places(licences.filter(held => held.status == "active").flat_map(held => held.blocks)))
+}
+
+// Returns the lowest cell, and its lowest hertz, that `changed` would add and a rival holds.
+pub fn first_clash(register: [Held], changed: Held) -> (Int, Int)? {
+  before = places_in_use(register.filter(held => held.number == changed.number))
+  rivals = places_in_use(register.filter(held => held.holder != changed.holder))
+  places_in_use([changed]).difference(before).intersection(rivals).keys().sorted().first()
+}
+
 // ## Searches
 
 pub type Key = low_hz | high_hz | width_hz | link | status | expires_on | holder | licence
@@ -255,7 +275,7 @@ pub fn fill(people: scenes.Register) -> List<Held> {
   register
 }
 
-// Files a licence, and has staff set its status.
+// Files a licence even if it clashes, and has staff set its status.
 pub fn add_licence(
   people: scenes.Register,
   holder: Party,
@@ -263,7 +283,7 @@ pub fn add_licence(
   expires_on: Str,
   status: Str,
 ) -> Held {
-  filed = scenes.file(client_of(people, holder), blocks, expires_on)
+  filed = scenes.file_unchecked(client_of(people, holder), blocks, expires_on)
   ruling = json.object().put("status", status).finish()
   expect people.admin.patch(scenes.path_of(filed), ruling).status() == 200
   number = filed.text_at("number")

@@ -3,7 +3,8 @@ import error
 import server/db { Tx }
 import server/db_group
 import server/http { Staff }
-import ./access { Operator, StoredPlan }
+import ./access { HoldingKey, Operator, StoredPlan }
+import ./clashes
 import ./holding { Holding }
 import ./plan
 import ./plan { Plan }
@@ -42,17 +43,23 @@ fn keep_staff_rules(edit held: Holding, current: StoredPlan, change: Change) {
   change(edit held, current)
 }
 
-// Locks a holding, calls `change` on it, and saves the difference.
-fn update(edit tx: Tx, key: db_group.Key, change: Change) {
+// Locks a holding, calls `change` on it, and saves the difference. A clash undoes that.
+fn update(edit tx: Tx, key: HoldingKey, change: Change) {
   current = access.current_plan(edit tx)
-  _ = db_group.update(
+  (before, after) = db_group.update(
     edit tx,
-    key,
+    key.group,
     Holding {},
     tables,
     held => held.is_valid(current.plan),
-    held => keep_rules(edit held, current, change),
+    held => {
+      was_in_use = held.in_use()
+      keep_rules(edit held, current, change)
+      was_in_use
+    },
   )
+
+  clashes.refuse_new(edit tx, key, before, after.in_use())
 }
 
 fn tables(edit held: Holding, edit group: db_group.Tables) {

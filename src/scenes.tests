@@ -99,6 +99,24 @@ pub fn file(client: TestClient, blocks: [Sent], expires_on: Str = "2040-01-01") 
   )
 }
 
+// Files as the old version did, which accepted clashes. The blocks are filed in cells that nobody
+// uses, and then moved behind the server's back.
+pub fn file_unchecked(client: TestClient, blocks: [Sent], expires_on: Str = "2040-01-01") -> Reply {
+  far = 1_000_000
+  moved = blocks.map(each => Sent { ..each, cells: each.cells.map(cell => cell + far) })
+  filed = file(client, moved, expires_on)
+  move_back: Sql = """
+    update block
+    set cells = array_to_json(array(select cell - {far} from unnest(cell_numbers) cell))::text
+    where licence_id = {filed.text_at("number")}
+    """
+  with db.Pool = db.new_pool(), db.Db = test_db.of_scene() {
+    expect db.execute(db.unchecked(move_back)) == blocks.size
+  }
+
+  client.get(path_of(filed))
+}
+
 // Returns the path of the licence in a reply.
 pub fn path_of(licence: Reply) -> Text { "/licences/{licence.text_at("number")}" }
 

@@ -73,8 +73,8 @@ def block(low_mhz, cells, link="unpaired"):
     return {"link": link, "low_hz": low_mhz * MHZ, "high_hz": (low_mhz + 5) * MHZ, "cells": list(cells)}
 
 
-def pair(low_mhz):
-    return [block(low_mhz, [1], "uplink"), block(low_mhz + 55, [1], "downlink")]
+def pair(low_mhz, cell=1):
+    return [block(low_mhz, [cell], "uplink"), block(low_mhz + 55, [cell], "downlink")]
 
 
 def file(key, blocks, wanted=201, copy=0):

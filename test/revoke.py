@@ -6,7 +6,6 @@ from threading import Event
 from harness import PASSWORD, PORTS, add_operator, block, expect, log_in, send, set_plan, start, stop_all
 
 THREADS = 8
-FILING = {"expires_on": "2040-01-01", "blocks": [block(703, range(10_000))] * 20}
 people = {}
 
 
@@ -30,9 +29,12 @@ def check(code, revoke, key_count=1):
     listed = expect(200, person, "GET", "/keys")["items"][0]
     is_under_way = Event()
 
+    # Each operator has a channel of its own.
+    filing = {"expires_on": "2040-01-01", "blocks": [block(703 + 5 * len(people), range(10_000))] * 20}
+
     # The keys take turns, so that there's always another that's busy.
     def file(i):
-        status, _ = send(keys[i % key_count], "POST", "/licences", FILING, copy=i)
+        status, _ = send(keys[i % key_count], "POST", "/licences", filing, copy=i)
         is_under_way.set()
         return status
 
@@ -41,7 +43,7 @@ def check(code, revoke, key_count=1):
         assert is_under_way.wait(60)
         revoke(code, listed)
         for key in keys:
-            expect(401, key, "POST", "/licences", {**FILING, "blocks": [block(703, [1])]})
+            expect(401, key, "POST", "/licences", {**filing, "blocks": [block(703, [1])]})
         statuses = list(statuses)
 
     # Filings that had begun may finish, and the rest are refused.

@@ -8,7 +8,7 @@ from harness import MHZ, PORTS, add_operator, block, expect, file, pair, send, s
 
 def race(keys):
     with ThreadPoolExecutor(16) as pool:
-        filed = list(pool.map(lambda i: file(keys[i % 2], pair(703), copy=i // 2), range(100)))
+        filed = list(pool.map(lambda i: file(keys[i % 2], pair(703, cell=1 + i % 2), copy=i // 2), range(100)))
         path = f"/licences/{filed[0]['number']}"
 
         def amend(i):
@@ -36,6 +36,15 @@ def largest(holder, rival):
     amendment = {"revision": 1, "blocks": blocks[:0:-1] + [block(4008, [1])]}
     amended = expect(200, holder, "PUT", f"/licences/{licence['number']}/blocks", amendment)
     assert len(amended["blocks"]) == 100
+
+    # A rival fits as much between those cells, and is refused for the last of them.
+    between = [block(4003, [4100 + i, *range(6000, 9900)]) for i in range(100)]
+    file(rival, between)
+    between[-1]["cells"] = [5099]
+    assert file(rival, between, wanted=409)["taken"] == {"cell": 5099, "hz": 4003 * MHZ}
+
+    free = expect(200, rival, "GET", f"/free?low_hz=0&high_hz={3_000_000 * MHZ}&paired=true&{wanted}")
+    assert [span["high_hz"] // MHZ for span in free["items"]] == [2948, 3003, 2_999_943]
 
     file(holder, [block(4003, [1])] * 101, wanted=400)
     file(holder, [block(4003, range(10_001))], wanted=400)

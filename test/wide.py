@@ -25,8 +25,8 @@ try:
     start(PORTS[0])
     admin = set_plan()
     keys = [add_operator(admin, "acme"), add_operator(admin, "bolt")]
-    for key in keys:
-        file(key, [block(708, [0])])
+    for i, key in enumerate(keys):
+        file(key, [block(703 + 5 * i, [0])])
 
     searches = [
         (name, token, f"{rest}&{naming_cells(count)}")
@@ -37,9 +37,9 @@ try:
     before = [seconds_for(token, query) for _, token, query in searches]
 
     # No search asks for any of these cells.
-    wide = [block(703, range(10_000, 20_000))] * 20
+    wide = [[block(low_mhz, range(10_000, 20_000))] * 20 for low_mhz in [703, 708]]
     with ThreadPoolExecutor(2) as pool:
-        list(pool.map(lambda i: file(keys[i % 2], wide), range(40)))
+        list(pool.map(lambda i: file(keys[i % 2], wide[i % 2]), range(40)))
 
     for (name, token, query), usual in zip(searches, before):
         seconds = seconds_for(token, query)

@@ -1,0 +1,65 @@
+// Looks through the register for clashes.
+import error
+import json
+import server/db { Tx }
+import server/http
+import ./access { HoldingKey, Listed }
+import ./block { Block }
+import ./clash { Gain, Taken }
+
+// Fails if a licence has gained spectrum that a rival holds. It has been saved, but not committed,
+// and `before` and `after` are the blocks that it had and has in use.
+//
+// The long look takes no lock, so that a slow one holds up no rival. Only what was granted
+// meanwhile is looked at under the lock.
+pub fn refuse_new(edit tx: Tx, key: HoldingKey, before: Map<Text, Block>, after: Map<Text, Block>) {
+  // An amendment that gains nothing is still a grant. It may have replaced a block that a rival had
+  // listed and not yet read.
+  if after.is_empty() or after == before { return }
+
+  gain = Gain(before.values(), after.values())
+  seen = access.latest_grant(edit tx)
+  refuse_taken(edit tx, gain, access.rivals_near(edit tx, key))
+  access.add_grant(edit tx, key)
+  refuse_taken(edit tx, gain, access.rivals_granted_after(edit tx, key, seen))
+}
+
+// The rivals' blocks are in order of their first cells.
+fn refuse_taken(edit tx: Tx, gain: Gain, rivals: [Listed]) {
+  var first: Taken? = none
+  for batch in batches(rivals, each => each.bytes) {
+    if first is some(taken) and taken.cell < batch[0].first_cell { break }
+    first = gain.first_taken(access.in_use(edit tx, batch).map(each => each.block), first)
+  }
+
+  if first is some(taken) {
+    refusal = error.conflict("A rival holds some of that spectrum.", code: "occupied")
+    fail error.with_attachment(refusal, "taken", json.encode(taken).into_bytes())
+  }
+}
+
+// Each batch is quick to read and to check, so other requests get their turns.
+const max_batch_size = 1_000
+const max_batch_bytes = 1_000_000
+
+fn batches<T: Any>(items: [T], bytes_of: fn(T) -> Int) -> List<[T]> {
+  var found = List<[T]>(), from = 0, bytes = 0
+  for i, item in items {
+    bytes += bytes_of(item)
+    if bytes >= max_batch_bytes or i + 1 == min(from + max_batch_size, items.size) {
+      found.push(items[from..=i])
+      from = i + 1
+      bytes = 0
+    }
+  }
+
+  found
+}
+
+// Answers a failure as the library does, and adds `taken` for a clash.
+pub fn with_taken(request: http.Request, failure: error.Error) -> http.Response {
+  [("taken", attached)] = failure.attachments() else return http.json_errors(request, failure)
+  taken = json.decode<Taken>(attached) catch _ { panic("`refuse_taken` wrote it") }
+  reply = json.object().put("error", failure.public_message()).put("code", failure.client_code())
+  http.json(failure.status, reply.put("taken", taken).finish())
+}

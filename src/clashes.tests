@@ -1,0 +1,189 @@
+import tasks
+import server/scenarios { Reply, TestClient, wait }
+import ./block
+import ./scenes { amend, file, pair_in, path_of, span, surrender, with_rivals }
+
+with scenarios
+
+// Returns the cell and the frequency of a refusal, which says nothing else of the rival.
+fn taken(reply: Reply) -> (Int, Int) {
+  (cell, hz) = (reply.int_at("taken.cell"), reply.int_at("taken.hz"))
+  expect reply.status() == 409
+  expect reply.body
+    == `{"error":"A rival holds some of that spectrum.","code":"occupied","taken":`
+      + "\{\"cell\":{cell},\"hz\":{hz}}}"
+  (cell, hz)
+}
+
+test "a filing over a rival's block is refused, and one beside it or over its own isn't" {
+  with_rivals(given => {
+    expect taken(file(given.bolt, [span(708, 718, [6, 4, 5])])) == (5, 708)
+    expect given.admin.get("/blocks?holder=bolt").int_at("total") == 2
+    expect file(given.bolt, [span(704, 708, [5])]).text_at("code") == "off_raster"
+    expect file(given.bolt, [span(713, 718, [5])]).status() == 201
+    expect file(given.bolt, [span(703, 713, [7])]).status() == 201
+    expect file(given.acme, [span(703, 708, [5])]).status() == 201
+  })
+}
+
+test "a downlink or an amendment can clash too, and other refusals come first" {
+  with_rivals(given => {
+    expect taken(file(given.acme, pair_in(718, 723, [7]))) == (7, 773)
+
+    wider = [span(698, 728, [6])]
+    expect taken(amend(given.bolt, given.u, wider)) == (6, 703)
+    expect given.bolt.get(path_of(given.u)).body == given.u.body
+
+    stale = json.object().put("revision", 2).put("blocks", wider).finish()
+    expect given.bolt.put("{path_of(given.u)}/blocks", stale).text_at("code") == "stale_revision"
+    expect amend(given.bolt, given.u, pair_in(703, 708, [6])).text_at("code") == "pairing_changed"
+  })
+}
+
+test "expiry frees nothing, and staff can't restore a licence over a rival's" {
+  with_rivals(given => {
+    expect given.admin.patch(path_of(given.p), `{"expires_on":"2020-01-01"}`).status() == 200
+    expect taken(file(given.bolt, [span(703, 708, [5])])) == (5, 703)
+    ended = surrender(given.acme, given.p)
+    filed = file(given.bolt, [span(703, 708, [5])])
+    expect filed.status() == 201
+
+    ruling = `{"status":"active","expires_on":"2045-01-01"}`
+    expect taken(given.admin.patch(path_of(given.p), ruling)) == (5, 703)
+    expect given.acme.get(path_of(given.p)).body == ended.body
+    expect surrender(given.bolt, filed).status() == 200
+    expect given.admin.patch(path_of(given.p), ruling).status() == 200
+  })
+}
+
+test "an old clash can be renewed, kept or given up, but not widened or taken again" {
+  with_rivals(given => {
+    filed = scenes.file_unchecked(given.bolt, [span(708, 718, [5])])
+    renewal = `{"status":"active","expires_on":"2045-01-01"}`
+    renewed = given.admin.patch(path_of(filed), renewal)
+    expect renewed.status() == 200
+    expect taken(file(given.bolt, [span(708, 713, [5])])) == (5, 708)
+
+    kept = amend(given.bolt, renewed, [span(708, 723, [5])])
+    expect kept.status() == 200
+    expect taken(amend(given.bolt, kept, [span(703, 723, [5])])) == (5, 703)
+    expect taken(amend(given.bolt, kept, [span(708, 723, [5, 6])])) == (6, 708)
+
+    given_up = amend(given.bolt, kept, [span(713, 723, [5])])
+    expect given_up.status() == 200
+    expect taken(amend(given.bolt, given_up, [span(708, 723, [5])])) == (5, 708)
+  })
+}
+
+test "a licence in an old clash can be ended, and then not restored" {
+  with_rivals(given => {
+    filed = scenes.file_unchecked(given.bolt, [span(708, 718, [5])])
+    expect surrender(given.bolt, filed).status() == 200
+    expect given.admin.patch(path_of(filed), `{"status":"revoked"}`).status() == 200
+    expect taken(given.admin.patch(path_of(filed), `{"status":"active"}`)) == (5, 708)
+  })
+}
+
+test "a clash is found at the largest cells and frequencies, and neighbors there don't clash" {
+  with_rivals(given => {
+    (cell, hz) = (Int.max_value(), block.max_hertz - 7)
+    expect file(given.acme, [span(hz, hz + 5, [cell])]).status() == 201
+    expect file(given.bolt, [span(hz, hz + 5, [cell - 1]), span(3, hz, [cell])]).status() == 201
+    expect taken(file(given.bolt, [span(3, hz + 5, [0, cell])])) == (cell, hz)
+  })
+}
+
+test "a refused filing can be sent again under its idempotency key" {
+  with_rivals(given => {
+    bolt = given.bolt.with_header("idempotency-key", "k")
+    for _ in 0..2 { expect taken(file(bolt, [span(703, 708, [5])])) == (5, 703) }
+    expect surrender(given.acme, given.p).status() == 200
+    expect file(bolt, [span(703, 708, [5])]).status() == 201
+  })
+}
+
+test "batches have every item once, in order" (sizes: List<u32>) {
+  items = sizes + List.filled(each(0, 2_000), 1)
+  found = batches(items, size => size)
+  expect found.flat_map(batch => copy batch) == items
+  expect found.all(batch => 1 <= batch.size <= max_batch_size)
+}
+
+// ## Races
+
+type Way = filing | amendment | restoring
+
+// Gets ready for the client to take 803 to 808 in cell 100, and returns the request that does.
+fn prepare(staff: TestClient, client: TestClient, way: Way) -> (TestClient, Str, Text, Text) {
+  wanted = [span(803, 808, [100])]
+  body = json.object().put("blocks", wanted)
+  match way {
+    :filing => (client, "POST", "/licences", body.put("expires_on", "2040-01-01").finish())
+    :amendment => {
+      filed = scenes.file_unchecked(client, [span(903, 908, [100])])
+      (client, "PUT", "{path_of(filed)}/blocks", body.put("revision", 1).finish())
+    }
+    :restoring => {
+      ended = surrender(client, file(client, wanted))
+      (staff, "PATCH", path_of(ended), `{"status":"active"}`)
+    }
+  }
+}
+
+test "of rivals who race for the same spectrum, exactly one gets it" {
+  set_time_limit(5m)
+  (first, second) = (each(Way.all), each(Way.all))
+  with_rivals(given => {
+    requests = [
+      prepare(given.admin, given.acme, first),
+      prepare(given.admin, given.bolt, second),
+      prepare(given.admin, given.cora, :filing),
+    ]
+    replies = simulate(only: [], () => tasks.map_index(3, i => {
+      (client, method, path, body) = requests[i]
+      client.call(method, path, body)
+    }))
+
+    refused = replies.filter(reply => reply.status() >= 300)
+    expect refused.map(reply => taken(reply)) == [(100, 803), (100, 803)]
+    expect given.admin.get("/blocks?cell=100&high_hz=900&status=active").int_at("total") == 1
+  })
+}
+
+test "a filing is refused while a rival swaps the block that's in its way for a smaller one" {
+  with_rivals(given => {
+    held = file(given.acme, [span(803, 813, [100])])
+    statuses = simulate(only: [], () => tasks.map_index(2, i => if i == 0 {
+      amend(given.acme, held, [span(803, 808, [100])]).status()
+    } else {
+      file(given.bolt, [span(803, 808, [100])]).status()
+    }))
+
+    expect statuses == [200, 409]
+  })
+}
+
+test "while grants wait for one that's being saved, other requests don't" {
+  with_rivals(given => {
+    (replies, _, _) = tasks.all(
+      () => {
+        wait(100ms)
+        tasks.map_index(20, i => file(if i == 0 { given.bolt } else { given.cora }, [
+          span(803, 808, [i]),
+        ]))
+      },
+      () => scenes.hold("lock table licence_grant in share mode", 2s),
+      () => {
+        wait(500ms)
+        began = Clock.monotonic()
+        expect given.acme.get("/free?low_hz=700&high_hz=735&cell=5").status() == 200
+        expect given.admin.patch(path_of(given.p), `{"expires_on":"2050-01-01"}`).status() == 200
+        expect taken(file(given.acme, [span(723, 728, [6])])) == (6, 723)
+        expect surrender(given.acme, given.p).status() == 200
+        expect Clock.monotonic() - began < 1s
+      },
+    )
+
+    expect replies.all(reply => reply.status() == 201)
+  })
+}
