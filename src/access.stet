@@ -376,6 +376,10 @@ data Placed is Row {
   cell_numbers: List<Cell>,
 }
 
+fn blocks_of(key: HoldingKey) -> sql.Rows<Placed> {
+  Blocks.whole().any_owner_read<Placed>("licence_id = {key.number}")
+}
+
 fn rivals_of(key: HoldingKey) -> sql.Rows<Placed> {
   Blocks.whole().any_owner_read<Placed>("holder <> {key.holder_id}")
 }
@@ -394,10 +398,31 @@ const extent: Sql = """
     point(cell_numbers[cardinality(cell_numbers)] + 0.5, high_hz - 0.5))
   """
 
+fn near(key: HoldingKey) -> sql.Rows<Placed> {
+  rivals_of(key).where("{extent} && any(array(select {extent} from {blocks_of(key)} own))")
+}
+
 // Lists every rival's block that could overlap one of the licence's, by its first cell.
-pub fn rivals_near(edit tx: Tx, key: HoldingKey) -> List<Listed> {
-  own = Blocks.whole().any_owner_read<Placed>("licence_id = {key.number}")
-  listed(edit tx, rivals_of(key).where("{extent} && any(array(select {extent} from {own} own))"))
+pub fn rivals_near(edit tx: Tx, key: HoldingKey) -> List<Listed> { listed(edit tx, near(key)) }
+
+// Whether there are over 2,000 of those. `materialized` keeps the limit from making a scan of the
+// whole table look cheap.
+pub fn is_crowded(edit tx: Tx, key: HoldingKey) -> Bool {
+  found = tx.one<Text>("""
+    with nearby as materialized (select id from {near(key)} placed)
+    select id from nearby limit 1 offset 2000
+    """)
+  found is not none
+}
+
+// Lists the rivals' blocks that have this cell, and share some width with one of the licence's.
+pub fn rivals_in(edit tx: Tx, key: HoldingKey, cell: Cell) -> List<Listed> {
+  tables.any_views_and_functions()
+  listed(edit tx, rivals_of(key).where("""
+    id = any(array(select wide_blocks_in(array[{cell}::bigint], 0)))
+      and int8range(low_hz, high_hz)
+        && (select range_agg(int8range(own.low_hz, own.high_hz)) from {blocks_of(key)} own)
+    """))
 }
 
 pub data InUse is Row { id: Text, block: Block }

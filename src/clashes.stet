@@ -15,23 +15,36 @@ import ./clash { Gain, Taken }
 pub fn refuse_new(edit tx: Tx, key: HoldingKey, before: Map<Text, Block>, after: Map<Text, Block>) {
   // An amendment that gains nothing is still a grant. It may have replaced a block that a rival had
   // listed and not yet read.
-  if after.is_empty() or after == before { return }
+  if after == before { return }
+  lowest_cell = after.map((_, each) => each.cells.value[0]).min() else return
 
   gain = Gain(before.values(), after.values())
+
+  // Where spectrum is crowded, the lowest cell is nearly always refused, and that saves reading the
+  // many blocks that are near the others.
+  if access.is_crowded(edit tx, key) {
+    early = first_taken(edit tx, gain, access.rivals_in(edit tx, key, lowest_cell))
+    if early?.cell == lowest_cell { refuse(early) }
+  }
+
   seen = access.latest_grant(edit tx)
-  refuse_taken(edit tx, gain, access.rivals_near(edit tx, key))
+  refuse(first_taken(edit tx, gain, access.rivals_near(edit tx, key)))
   access.add_grant(edit tx, key)
-  refuse_taken(edit tx, gain, access.rivals_granted_after(edit tx, key, seen))
+  refuse(first_taken(edit tx, gain, access.rivals_granted_after(edit tx, key, seen)))
 }
 
 // The rivals' blocks are in order of their first cells.
-fn refuse_taken(edit tx: Tx, gain: Gain, rivals: [Listed]) {
+fn first_taken(edit tx: Tx, gain: Gain, rivals: [Listed]) -> Taken? {
   var first: Taken? = none
   for batch in batches(rivals, each => each.bytes) {
     if first is some(taken) and taken.cell < batch[0].first_cell { break }
     first = gain.first_taken(access.in_use(edit tx, batch).map(each => each.block), first)
   }
 
+  first
+}
+
+fn refuse(first: Taken?) {
   if first is some(taken) {
     refusal = error.conflict("A rival holds some of that spectrum.", code: "occupied")
     fail error.with_attachment(refusal, "taken", json.encode(taken).into_bytes())
@@ -59,7 +72,7 @@ fn batches<T: Any>(items: [T], bytes_of: fn(T) -> Int) -> List<[T]> {
 // Answers a failure as the library does, and adds `taken` for a clash.
 pub fn with_taken(request: http.Request, failure: error.Error) -> http.Response {
   [("taken", attached)] = failure.attachments() else return http.json_errors(request, failure)
-  taken = json.decode<Taken>(attached) catch _ { panic("`refuse_taken` wrote it") }
+  taken = json.decode<Taken>(attached) catch _ { panic("`refuse` wrote it") }
   reply = json.object().put("error", failure.public_message()).put("code", failure.client_code())
   http.json(failure.status, reply.put("taken", taken).finish())
 }

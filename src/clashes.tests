@@ -93,6 +93,25 @@ test "a clash is found at the largest cells and frequencies, and neighbors there
   })
 }
 
+test "the lowest refused cell is found among more blocks than are read at once" {
+  set_time_limit(5m)
+  with_rivals(given => {
+    // Each of these starts in a cell that isn't wanted, and ends in one that is.
+    for i in 0..21 {
+      blocks = List.filled_by(100, j => span(803, 808, [100 + 100 * i + j, 5_000]))
+      expect file(given.acme, blocks).status() == 201
+    }
+
+    // This block has the lowest cell that's wanted, which is free at its frequency.
+    expect file(given.acme, [span(808, 813, [0, 4_500])]).status() == 201
+    expect file(given.acme, [span(808, 813, [4_000])]).status() == 201
+    wanted = span(803, 813, [1, 4_000, 4_500, 5_000])
+    expect taken(file(given.bolt, [wanted, span(813, 818, [0])])) == (4_000, 808)
+    expect taken(file(given.bolt, [wanted, span(798, 818, [0])])) == (0, 808)
+    expect file(given.bolt, [span(803, 813, [1, 4_999])]).status() == 201
+  })
+}
+
 test "a refused filing can be sent again under its idempotency key" {
   with_rivals(given => {
     bolt = given.bolt.with_header("idempotency-key", "k")
