@@ -277,6 +277,8 @@ pub data Entry is Row {
   width_hz: Int,
   cells: json.AsText<Cells>,
   cell_numbers: List<Cell>,
+  first_cell: Cell,
+  last_cell: Cell,
   status: Status,
   link: Link?,
   holder: Text?,
@@ -288,6 +290,7 @@ pub data Entry is Row {
 pub fn entries(reader: Reader) -> sql.Rows<Entry> {
   in_full: sql.Rows<Entry> = """
     select block.id, low_hz, high_hz, high_hz - low_hz as width_hz, cells, cell_numbers,
+      cell_numbers[1] as first_cell, cell_numbers[cardinality(cell_numbers)] as last_cell,
       held.status, link, held.holder, held.id as licence, held.expires_on
     from {blocks(reader)} join {licences(reader)} held on held.id = block.licence_id
     """
@@ -296,7 +299,7 @@ pub fn entries(reader: Reader) -> sql.Rows<Entry> {
     select * from {in_full} own
     union all
     select id, low_hz, high_hz, high_hz - low_hz, cells, cell_numbers,
-      'active', null, null, null, null
+      cell_numbers[1], cell_numbers[cardinality(cell_numbers)], 'active', null, null, null, null
     from {rivals_occupancy(operator)} rival
     """
 }
@@ -425,14 +428,54 @@ pub fn rivals_in(edit tx: Tx, key: HoldingKey, cell: Cell) -> List<Listed> {
     """))
 }
 
+// What `edges` needs of a search's entries.
+pub data Asked is Row {
+  id: Text,
+  low_hz: Hertz,
+  high_hz: Hertz,
+  cells: Text,
+  first_cell: Cell,
+  last_cell: Cell,
+  status: Status,
+  holder: Text?,
+}
+
+// Where a block starts or ends. An operator can't tell its rivals apart, so they have no `holder`.
+pub data Edge is Row { id: Text, holder: Text?, is_end: Bool, bytes: Int }
+
+// Returns the end of each block in `found` that's active and isn't a rival's, and the start of each
+// active block that's near them. They're lowest first, and an end comes before a start that it
+// touches.
+pub fn edges(reader: Reader, edit tx: Tx, found: sql.Rows<Asked>) -> List<Edge> {
+  tx.all<Edge>("""
+    with asked as materialized (
+      select id, holder, low_hz, high_hz, first_cell, last_cell, octet_length(cells) as bytes
+      from {found} found where status = 'active' and holder is not null)
+    select id, holder, is_end, bytes from (
+      select id, holder, true as is_end, bytes, high_hz as hz from asked
+      union all
+      select id, holder, false, octet_length(cells), low_hz from {entries(reader)} nearby
+      where status = 'active' and {extent} && (
+        select box(point(min(asked.first_cell), min(asked.low_hz)), point(max(asked.last_cell), max(asked.high_hz)))
+        from asked)
+    ) edge order by hz, is_end desc
+    """)
+}
+
+// The subquery hides how many ids there are, so that Postgres always hashes them.
+pub fn is_among(ids: [Text]) -> sql.Where<Entry> {
+  "(id in (select unnest((select {ids}::text[])))) is true"
+}
+
 pub data InUse is Row { id: Text, block: Block }
 
 data LicenceStatus is Row { id: Text, status: Status }
 
-// Reads the listed blocks, apart from any that have gone or whose licences aren't active.
-pub fn in_use(edit tx: Tx, batch: [Listed]) -> List<InUse> {
+// Reads these blocks, apart from any that have gone or whose licences aren't active. That's no more
+// than a search would show of them.
+pub fn in_use(edit tx: Tx, ids: [Text]) -> List<InUse> {
   statuses = Licences.whole().any_owner_read<LicenceStatus>("true")
-  wanted = Blocks.whole().any_owner_read<Placed>("id = any({batch.map(each => each.id)}::text[])")
+  wanted = Blocks.whole().any_owner_read<Placed>("id = any({ids}::text[])")
   tx.all<InUse>("""
     select id, 'unpaired' as link, low_hz, high_hz, cells from {wanted} placed
     where (select status from {statuses} held where held.id = placed.licence_id) = 'active'

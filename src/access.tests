@@ -30,6 +30,7 @@ const searches: List<Text> = [
   "status=active",
   "status=revoked",
   "cell=1&low_hz=705",
+  "clashing=true",
 ]
 
 // Returns searches for each of the licences, and with a list of cells that's long enough to be

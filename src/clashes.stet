@@ -3,9 +3,10 @@ import error
 import json
 import server/db { Tx }
 import server/http
-import ./access { HoldingKey, Listed }
+import ./access { Edge, HoldingKey, Listed }
 import ./block { Block }
 import ./clash { Gain, Taken }
+import ./sweep { Sweep }
 
 // Fails if a licence has gained spectrum that a rival holds. It has been saved, but not committed,
 // and `before` and `after` are the blocks that it had and has in use.
@@ -38,7 +39,8 @@ fn first_taken(edit tx: Tx, gain: Gain, rivals: [Listed]) -> Taken? {
   var first: Taken? = none
   for batch in batches(rivals, each => each.bytes) {
     if first is some(taken) and taken.cell < batch[0].first_cell { break }
-    first = gain.first_taken(access.in_use(edit tx, batch).map(each => each.block), first)
+    blocks = access.in_use(edit tx, batch.map(each => each.id)).map(each => each.block)
+    first = gain.first_taken(blocks, first)
   }
 
   first
@@ -48,6 +50,32 @@ fn refuse(first: Taken?) {
   if first is some(taken) {
     refusal = error.conflict("A rival holds some of that spectrum.", code: "occupied")
     fail error.with_attachment(refusal, "taken", json.encode(taken).into_bytes())
+  }
+}
+
+const max_cells_per_sweep = 500_000
+
+// Returns the ids of the blocks that clash, of those whose ends are in `edges`.
+pub fn among(edit tx: Tx, edges: [Edge]) -> List<Text> {
+  var clashing = Set<Text>(), sides = Map<Text?, Int>(), sweep = Sweep(0)
+  loop {
+    for batch in batches(edges, each => each.bytes) {
+      found = access.in_use(edit tx, batch.map(each => each.id))
+      positions = Map.of_pairs(List.filled_by(found.size, i => (copy found[i].id, i)))
+      for edge in batch {
+        current = found[positions.get(edge.id) else panic("a search reads one snapshot")].block
+        side = sides.get_or_insert(edge.holder, sides.size)
+        if not edge.is_end {
+          sweep.add(side, current)
+        } else if sweep.clashes(side, current) {
+          clashing.add(edge.id)
+        }
+      }
+
+      sweep.limit(max_cells_per_sweep)
+    }
+
+    sweep = Sweep(sweep.last_cell.checked_add(1) else return clashing.keys())
   }
 }
 

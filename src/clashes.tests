@@ -1,3 +1,4 @@
+import sql
 import tasks
 import server/scenarios { Reply, TestClient, wait }
 import ./block
@@ -13,6 +14,14 @@ fn taken(reply: Reply) -> (Int, Int) {
     == `{"error":"A rival holds some of that spectrum.","code":"occupied","taken":`
       + "\{\"cell\":{cell},\"hz\":{hz}}}"
   (cell, hz)
+}
+
+// Returns the low edge and the holder of each block that clashes.
+fn clashing(client: TestClient, query: Str = "") -> List<(Int, Text)> {
+  reply = client.get("/blocks?clashing=true&{query}")
+  List.filled_by(reply.int_at("total"), i => {
+    (reply.int_at("items.{i}.low_hz"), reply.text_at("items.{i}.holder"))
+  })
 }
 
 test "a filing over a rival's block is refused, and one beside it or over its own isn't" {
@@ -59,6 +68,9 @@ test "expiry frees nothing, and staff can't restore a licence over a rival's" {
 test "an old clash can be renewed, kept or given up, but not widened or taken again" {
   with_rivals(given => {
     filed = scenes.file_unchecked(given.bolt, [span(708, 718, [5])])
+    expect clashing(given.admin) == [(703, "acme"), (708, "bolt")]
+    expect clashing(given.acme) == [(703, "acme")] and clashing(given.cora).is_empty()
+
     renewal = `{"status":"active","expires_on":"2045-01-01"}`
     renewed = given.admin.patch(path_of(filed), renewal)
     expect renewed.status() == 200
@@ -70,8 +82,47 @@ test "an old clash can be renewed, kept or given up, but not widened or taken ag
     expect taken(amend(given.bolt, kept, [span(708, 723, [5, 6])])) == (6, 708)
 
     given_up = amend(given.bolt, kept, [span(713, 723, [5])])
-    expect given_up.status() == 200
+    expect given_up.status() == 200 and clashing(given.admin).is_empty()
     expect taken(amend(given.bolt, given_up, [span(708, 723, [5])])) == (5, 708)
+  })
+}
+
+const steps_before_clashes = 17
+
+test "clashes in a database from the old version stay, and are found" {
+  old_rows: [Sql] = [
+    "insert into band_plan values (1, 703, 5, 55)",
+    "insert into operator values ('tenant:acme', 'acme', 'Acme'), ('tenant:bolt', 'bolt', 'Bolt')",
+    """
+      insert into licence
+      values ('P', 'tenant:acme', 1, 'active', '2040-01-01', 1), ('W', 'tenant:bolt', 1, 'active', '2040-01-01', 1)
+      """,
+    """
+      insert into block values
+        ('p', 'tenant:acme', 'P', 'unpaired', 703, 713, '[5,6]'),
+        ('w', 'tenant:bolt', 'W', 'unpaired', 708, 718, '[5]')
+      """,
+  ]
+  scenes.with_old_rows(steps_before_clashes, old_rows, () => {
+    admin = scenes.signed_in("admin")
+    expect clashing(admin) == [(703, "acme"), (708, "bolt")]
+    expect taken(file(scenes.add_operator(admin, "cora"), [span(713, 723, [5, 6])])) == (5, 713)
+    expect admin.patch("/licences/W", `{"status":"revoked"}`).status() == 200
+    expect clashing(admin).is_empty()
+  })
+}
+
+test "other conditions choose among the blocks that clash, wherever the clash is" {
+  with_rivals(given => {
+    _ = scenes.file_unchecked(given.bolt, [span(708, 718, [5, 9])])
+    for query in ["cell=9", "low_hz=713", "holder=bolt"] {
+      expect clashing(given.admin, query) == [(708, "bolt")]
+      expect clashing(given.bolt, query) == [(708, "bolt")]
+        and clashing(given.acme, query).is_empty()
+    }
+
+    expect clashing(given.admin, "sort=-low_hz") == [(708, "bolt"), (703, "acme")]
+    expect clashing(given.admin, "status=revoked").is_empty()
   })
 }
 

@@ -37,7 +37,9 @@ fn add_routes(edit router: http.Router<Text>) {
   key_routes.add_routes(edit router)
   plan_routes.add_routes(edit router)
   staff_routes.add_routes(edit router)
-  router.with(access.accepts_keys, group => {
+
+  // A look for clashes or free spans may read the whole register.
+  router.with(http.Options { ..access.accepts_keys, cpu: 10s }, group => {
     licence_routes.add_routes(edit group)
     search_routes.add_routes(edit group)
     free_routes.add_routes(edit group)

@@ -47,6 +47,11 @@ pub fn first_clash(register: [Held], changed: Held) -> (Int, Int)? {
   places_in_use([changed]).difference(before).intersection(rivals).keys().sorted().first()
 }
 
+fn clashes(register: [Held], held: Held, block: Sent) -> Bool {
+  rivals = places_in_use(register.filter(other => other.holder != held.holder))
+  held.status == "active" and places([block]).any(place => rivals.has(place))
+}
+
 // ## Searches
 
 pub type Key = low_hz | high_hz | width_hz | link | status | expires_on | holder | licence
@@ -61,6 +66,7 @@ pub data Query {
   expires_to: Text? = none,
   holder: Text? = none,
   licence: Text? = none,
+  is_clashing: Bool = false,
   sort: List<Order> = [],
   limit: Int = 100,
 }
@@ -75,6 +81,7 @@ pub fn Query.path(self) -> Text {
   if @expires_to is some(day) { path.add("&expires_to={day}") }
   if @holder is some(code) { path.add("&holder={code}") }
   if @licence is some(number) { path.add("&licence={number}") }
+  if @is_clashing { path.add("&clashing=true") }
   if not @sort.is_empty() {
     keys = @sort.map(order => if order.is_descending { "-{order.key}" } else { "{order.key}" })
     path.add("&sort={keys.join(",")}")
@@ -117,6 +124,7 @@ pub fn draw_query(edit rng: random.Rng, register: [Held]) -> Query {
   if rng.below(6) == 0 { query.expires_to = draw(edit rng, days) }
   if rng.below(6) == 0 { query.holder = draw(edit rng, register).holder }
   if rng.below(6) == 0 { query.licence = draw(edit rng, register).number }
+  query.is_clashing = rng.below(4) == 0
   for _ in 0..rng.below(4) {
     query.sort.push(Order { key: draw(edit rng, Key.all), is_descending: rng.below(2) == 0 })
   }
@@ -142,11 +150,12 @@ data Item is Json {
 
 data Page is Json { items: List<Item>, total: Int, next: Text? }
 
-fn visible_to(viewer: Party, register: [Held]) -> List<Item> {
+fn visible_to(viewer: Party, register: [Held], is_clashing: Bool) -> List<Item> {
   var items = List<Item>()
   for held in register {
     for each in held.blocks {
       occupied = Item { low_hz: each.low_hz, high_hz: each.high_hz, cells: each.cells }
+      if is_clashing and not clashes(register, held, each) { continue }
       if viewer is :staff or viewer.name == held.holder {
         items.push(Item {
           ..occupied,
@@ -156,7 +165,7 @@ fn visible_to(viewer: Party, register: [Held]) -> List<Item> {
           status: held.status,
           expires_on: held.expires_on,
         })
-      } else if held.status == "active" {
+      } else if held.status == "active" and not is_clashing {
         items.push(occupied)
       }
     }
@@ -227,7 +236,7 @@ pub fn check_search(people: scenes.Register, viewer: Party, register: [Held], qu
     return
   }
 
-  wanted = visible_to(viewer, register).filter(item => query.finds(item))
+  wanted = visible_to(viewer, register, query.is_clashing).filter(item => query.finds(item))
   pages = read_pages(client_of(people, viewer), query)
   found = pages.flat_map(page => page.items)
   expect (asked, in_any_order(found)) == (asked, in_any_order(wanted))

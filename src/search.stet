@@ -10,6 +10,8 @@ pub type WantedCells = List<Cell> where it.size <= 1_000, "can't be given over 1
 
 type Filled = Text where not it.is_empty(), "can't be empty"
 
+type OnlyTrue = Text where it == "true", "can only be true"
+
 // A block is found if it meets every condition that's given. Both expiry dates are inclusive. A
 // range with no width or no days is refused, since it would find nothing and so look free.
 pub data Search {
@@ -21,6 +23,7 @@ pub data Search {
   expires_to: Expiry? = none,
   holder: Filled? = none,
   licence: Filled? = none,
+  clashing: OnlyTrue? = none,
   sort: Text = "low_hz,high_hz",
 }
   where low_hz < high_hz, "must have low_hz below high_hz",
@@ -39,7 +42,7 @@ pub trait Listed { const parameters: [Str] }
 pub Search is Listed {
   parameters = [
     "low_hz", "high_hz", "cell", "status", "expires_from", "expires_to", "holder", "licence",
-    "sort",
+    "clashing", "sort",
   ]
 }
 
@@ -60,7 +63,8 @@ pub NoOtherParameters<Q: Listed> is http.Input {
   }
 }
 
-// Returns every condition but the cells, because a filter can't look into an array.
+// Returns every condition but `cell` and `clashing`, because a filter can't look into an array, or
+// at other blocks.
 pub fn Search.filter(self) -> Filter {
   claim every entry: Candidate { passes(result, entry) == some(is_wanted(self, entry)) }
 

@@ -10,6 +10,7 @@ import server/row
 import server/verbs { Verbs }
 import ./access { Entry, Reader }
 import ./block { Cells, Hertz, Link }
+import ./clashes
 import ./holding { Expiry, Status }
 import ./search { NoOtherParameters, Search }
 
@@ -66,13 +67,22 @@ fn find_blocks(
 
   var entries = access.entries(reader)
   if not search.cell.is_empty() { entries = entries.where(access.shares_a_cell(search.cell)) }
-  query = db_query.build("blocks", search.filter(), search.order(), _ => describe(entries))
+  if search.clashing is not none {
+    edges = access.edges(reader, edit tx, query_of(search, entries).rows<access.Asked>())
+    entries = entries.where(access.is_among(clashes.among(edit tx, edges)))
+  }
+
+  query = query_of(search, entries)
   page = query.page_in<Found>(edit tx, paging.page())
   Results {
     items: page.items.map(found => found.shown_to(reader)),
     total: row.required(tx.one<Int>(query.select_count())),
     next: page.next,
   }
+}
+
+fn query_of(search: Search, entries: sql.Rows<Entry>) -> db_query.Query {
+  db_query.build("blocks", search.filter(), search.order(), _ => describe(entries))
 }
 
 // The entries are already only what the caller may see, so they need no rule.
@@ -83,6 +93,8 @@ fn describe(entries: sql.Rows<Entry>) -> db_query.Table {
     column("high_hz", :int),
     column("width_hz", :int),
     column("cells", :text),
+    column("first_cell", :int),
+    column("last_cell", :int),
     column("link", :text),
     column("holder", :text),
     column("licence", :text),

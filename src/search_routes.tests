@@ -188,6 +188,7 @@ test "a search needs a caller, and conditions that make sense" {
     for query in [
       "low_hz=705&high_hz=705", "low_hz=710&high_hz=705", "low_hz=-1", "cell=x", "status=lost",
       "expires_to=0000-01-01", "holder=%00", "sort=cells", "limit=0", "after=nonsense",
+      "clashing=false", "clashing=1", "clashing=True", "clashing=", "clashing=true&clashing=false",
     ] {
       expect (query, people.acme.get("/blocks?{query}").status()) == (query, 400)
     }
@@ -255,6 +256,7 @@ const unmet: List<(Text, Text)> = [
   ("expires_to", "2039-12-31"),
   ("holder", "bolt"),
   ("licence", "L-0"),
+  ("clashing", "true"),
 ]
 
 // The ways in which a client might send a condition, or slip in sending it.

@@ -32,6 +32,11 @@ def stop_all():
         server.wait()
 
 
+def sql(statements):
+    command = ["psql", "--quiet", "--set=ON_ERROR_STOP=1", os.environ["DATABASE_URL"]]
+    subprocess.run(command, input=statements, text=True, check=True)
+
+
 def send(token, method, path, body=None, copy=0):
     headers = {"Content-Type": "application/json"}
     if token:

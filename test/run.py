@@ -3,7 +3,7 @@
 # largest filing and search that the limits allow, and a restart.
 from concurrent.futures import ThreadPoolExecutor
 
-from harness import MHZ, PORTS, add_operator, block, expect, file, pair, send, set_plan, start, stop_all
+from harness import MHZ, PORTS, add_operator, block, expect, file, pair, send, set_plan, sql, start, stop_all
 
 
 def race(keys):
@@ -50,6 +50,18 @@ def largest(holder, rival):
     file(holder, [block(4003, range(10_001))], wanted=400)
 
 
+def clash_among_many_cells(holder):
+    # These are more cells than one sweep remembers. The old version let a rival have the last.
+    for first in range(1_000_000, 1_720_000, 240_000):
+        file(holder, [block(5003, range(at, at + 2400)) for at in range(first, first + 240_000, 2400)])
+    sql("""
+        insert into licence values ('W', 'tenant:bolt', 1, 'active', '2040-01-01', 1);
+        insert into block values ('w', 'tenant:bolt', 'W', 'unpaired', 5003000000, 5008000000, '[1719999]')
+    """)
+    found = expect(200, holder, "GET", "/blocks?clashing=true")
+    assert [item["cells"][-1] for item in found["items"]] == [1_719_999]
+
+
 try:
     for port in PORTS:
         start(port)
@@ -57,6 +69,7 @@ try:
     keys = [add_operator(admin, "acme"), add_operator(admin, "bolt")]
     race(keys)
     largest(*keys)
+    clash_among_many_cells(keys[0])
 
     before = expect(200, keys[1], "GET", "/blocks?limit=10")
     stop_all()
