@@ -229,6 +229,7 @@ fn set_up_operator(name: Str) -> Customer {
     expect person.get("{path}&limit=1&after={next}").status() == 200
   }
 
+  expect person.get("/blocks?clashing=true").status() == 200
   _ = scenes.add_account(admin, "clerk-for-{name}", none)
   Customer {
     people: [person, script],

@@ -1,4 +1,6 @@
+import random
 import server/scenarios { Reply, TestClient, anonymous }
+import ./model
 import ./scenes { file, pair_in, surrender, with_rivals }
 
 with scenarios
@@ -114,6 +116,17 @@ test "a request for free spans needs a range and cells, and nothing that it woul
 
     expect given.cora.get("{path}&after=nonsense").status() == 400
     expect given.cora.call("GET", path, "cell=5", :form).status() == 400
+  })
+}
+
+test "generated requests are offered what a plain list leaves free" {
+  set_time_limit(5m)
+  scenes.with_register(people => {
+    register = model.fill(people)
+    var rng = random.new(1)
+    for i in 0..150 {
+      model.check_free(model.client_of(people, model.Party.all[i % 3]), register, edit rng)
+    }
   })
 }
 

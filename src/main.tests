@@ -225,6 +225,7 @@ test "the server agrees with a plain list of licences" (
       model.check_search(people, viewer, register, Query { is_clashing: true, limit: 2 })
       for _ in 0..4 {
         model.check_search(people, viewer, register, model.draw_query(edit rng, register))
+        model.check_free(client_of(people, viewer), register, edit rng)
       }
     }
   })

@@ -255,6 +255,40 @@ pub fn check_search(people: scenes.Register, viewer: Party, register: [Held], qu
   }
 }
 
+// ## What's free
+
+// Tries each step of the sample plan's raster, and compares every page with what that gives.
+pub fn check_free(client: TestClient, register: [Held], edit rng: random.Rng) {
+  low_hz = draw(edit rng, [690, 745]) + rng.below(30)
+  high_hz = low_hz + 1 + rng.below(90)
+  cells = List.filled_by(draw(edit rng, [1, 2, 40]), _ => draw(edit rng, [0, 1, 2, 3, 100, 101]))
+  (width_hz, is_paired) = (draw(edit rng, [1, 5, 6, 10, 55]), rng.below(2) == 0)
+
+  used = places_in_use(register)
+  var spans = List<(Int, Int)>()
+  for hz in 3..high_hz by 5 {
+    var needed: List<Sent> = [scenes.span(hz, hz + 5, cells)]
+    if is_paired { needed.push(scenes.span(hz + 55, hz + 60, cells)) }
+    if hz < low_hz or hz + 5 > high_hz or places(needed).any(place => used.has(place)) { continue }
+    if spans.last() is some((_, end)) and end == hz {
+      spans[spans.size - 1].1 = hz + 5
+    } else {
+      spans.push((hz, hz + 5))
+    }
+  }
+
+  spans.retain(((low, high)) => high - low >= width_hz)
+  path = "/free?low_hz={low_hz}&high_hz={high_hz}&width_hz={width_hz}&paired={is_paired}&limit=2"
+    + cells.map(cell => "&cell={cell}").join("")
+  pages = scenes.all_pages(client, path).map(reply => json.decode_strict<FreePage>(reply.body))
+  expect (path, pages.flat_map(page => page.items.map(each => (each.low_hz, each.high_hz))))
+    == (path, spans)
+  expect pages.all(page => page.total == spans.size)
+}
+
+data FreeSpan is Json { low_hz: Int, high_hz: Int }
+data FreePage is Json { items: List<FreeSpan>, total: Int, next: Text? }
+
 // ## A register to search
 
 // Files and rules on licences that tie in every sort key, and returns them. Each block has a cell
