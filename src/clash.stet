@@ -17,7 +17,15 @@ pub fn Gain.new(before: [Block], after: [Block]) -> Gain {
   }
 
   var spans = by_cell(after)
-  for cell, kept in by_cell(before) {
+  held = by_cell(before)
+  for cell, kept in held {
+    invariant every other: Cell {
+      every hz: Int {
+        lists(spans, other, hz)
+          == (hold(after, other, hz) and (_rest.has(other) or not lists(held, other, hz)))
+      }
+    }
+
     if edit spans.get(cell) is some(wanted) { wanted = without(wanted, kept) }
   }
 
@@ -30,8 +38,20 @@ fn by_cell(blocks: [Block]) -> Map<Cell, List<Span>> {
   }
 
   var spans = Map<Cell, List<Span>>()
-  for each in blocks {
-    for cell in each.cells.value {
+  for i, each in blocks {
+    invariant every other: Cell {
+      every hz: Int { lists(spans, other, hz) == hold(blocks[..i], other, hz) }
+    }
+
+    for j, cell in each.cells.value {
+      invariant every other: Cell {
+        every hz: Int {
+          lists(spans, other, hz)
+            == (hold(blocks[..i], other, hz)
+              or each.low_hz <= hz < each.high_hz and each.cells.value[..j].has(other))
+        }
+      }
+
       spans.get_or_insert(cell, []).push(Span { low_hz: each.low_hz, high_hz: each.high_hz })
     }
   }
@@ -63,17 +83,61 @@ pub fn Gain.first_taken(self, rivals: [Block], so_far: Taken?) -> Taken? {
   }
 
   var first = so_far
-  for rival in rivals {
-    for cell in rival.cells.value {
-      gained = @spans.get(cell) else continue
-      for each in gained {
-        hz = max(each.low_hz, rival.low_hz)
-        if hz < min(each.high_hz, rival.high_hz) { first = lower(first, Taken { cell, hz }) }
+  for i, rival in rivals {
+    invariant every cell: Cell {
+      every hz: Int {
+        if adds(self, cell, hz) and hold(rivals[..i], cell, hz) { is_at_most(first, cell, hz) }
       }
     }
+
+    if @first_shared(rival) is some(taken) { first = lower(first, taken) }
   }
 
   first
+}
+
+fn Gain.first_shared(self, rival: Block) -> Taken? {
+  claim if result is some(taken) {
+    adds(self, taken.cell, taken.hz) and holds(rival, taken.cell, taken.hz)
+  }
+
+  claim every cell: Cell {
+    every hz: Int {
+      if adds(self, cell, hz) and holds(rival, cell, hz) { is_at_most(result, cell, hz) }
+    }
+  }
+
+  var first: Taken? = none
+  for i, cell in rival.cells.value {
+    invariant every passed in rival.cells.value[..i] {
+      every hz in rival.low_hz..rival.high_hz {
+        if adds(self, passed, hz) { is_at_most(first, passed, hz) }
+      }
+    }
+
+    gained = @spans.get(cell) else continue
+    if lowest_in(gained, rival) is some(hz) { first = lower(first, Taken { cell, hz }) }
+  }
+
+  first
+}
+
+// Returns the lowest of the block's frequencies that's in any of the spans.
+fn lowest_in(spans: [Span], rival: Block) -> Hertz? {
+  claim if result is some(hz) {
+    span.covers(spans, hz) and rival.low_hz <= hz < rival.high_hz
+  }
+
+  claim every hz in rival.low_hz..rival.high_hz {
+    if span.covers(spans, hz) { result is some(lowest) and lowest <= hz }
+  }
+
+  var lowest = rival.high_hz
+  for each in spans {
+    if each.high_hz > rival.low_hz { lowest = min(lowest, max(each.low_hz, rival.low_hz)) }
+  }
+
+  if lowest < rival.high_hz { lowest } else { none }
 }
 
 fn lower(first: Taken?, other: Taken) -> Taken {
@@ -98,9 +162,11 @@ pub proof fn only_new_sharing_is_refused(before: [Block], after: [Block], rivals
 
 // Whether any of the blocks has this frequency in this cell.
 spec fn hold(blocks: [Block], cell: Cell, hz: Int) -> Bool {
-  any each in blocks {
-    each.low_hz <= hz < each.high_hz and each.cells.value.has(cell)
-  }
+  any each in blocks { holds(each, cell, hz) }
+}
+
+spec fn holds(each: Block, cell: Cell, hz: Int) -> Bool {
+  each.low_hz <= hz < each.high_hz and each.cells.value.has(cell)
 }
 
 spec fn adds(gain: Gain, cell: Cell, hz: Int) -> Bool { lists(gain.spans, cell, hz) }

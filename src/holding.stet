@@ -25,6 +25,12 @@ pub fn Holding.is_valid(self, band_plan: Plan) -> Bool {
 }
 
 pub fn Holding.in_use(self) -> Map<Text, Block> {
+  claim if @licence is some(licence) and licence.status is :active {
+    identical(result, @blocks)
+  } else {
+    result.size == 0
+  }
+
   if @licence?.status == :active { copy @blocks } else { Map() }
 }
 

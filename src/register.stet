@@ -45,6 +45,8 @@ fn keep_staff_rules(edit held: Holding, current: StoredPlan, change: Change) {
 
 // Locks a holding, calls `change` on it, and saves the difference. A clash undoes that.
 fn update(edit tx: Tx, key: HoldingKey, change: Change) {
+  claim if succeeds { clashes.refuse_new returned _ }
+
   current = access.current_plan(edit tx)
   (before, after) = db_group.update(
     edit tx,
