@@ -1,6 +1,7 @@
 import sql
 import tasks
 import server/scenarios { Reply, TestClient, wait }
+import server/test_db
 import ./block
 import ./scenes { amend, file, pair_in, path_of, span, surrender, with_rivals }
 
@@ -230,6 +231,11 @@ test "a filing is refused while a rival swaps the block that's in its way for a 
     }))
 
     expect statuses == [200, 409]
+
+    // That holds in any order because the amendment is a grant, though it gains nothing.
+    latest =
+      test_db.rows("select licence_id, number from licence_grant order by number desc limit 1")
+    expect latest[0][0] == held.text_at("number") and latest[0][1] == "5"
   })
 }
 
