@@ -1,0 +1,72 @@
+#!/usr/bin/env python3
+# Times the built server on a register of 300,000 blocks, which takes a few minutes to fill. Run it
+# on an empty database, with PROGRAM, PORT and DATABASE_URL set.
+import random
+import sys
+import time
+from pathlib import Path
+
+sys.path.insert(0, str(Path(__file__).parent.parent / "test"))
+from harness import MHZ, PORTS, add_operator, block, expect, set_plan, sql, start, stop_all
+
+CELLS = range(50_000)
+CHANNELS = 600
+rng = random.Random(1)
+
+
+def fill():
+    """Each channel is in use in every cell. Half have blocks of neighbors, and half scattered ones."""
+    licences, blocks = [], []
+    for channel in range(CHANNELS):
+        cells = rng.sample(CELLS, len(CELLS)) if channel % 2 else CELLS
+        low_hz = (703 + 5 * channel) * MHZ
+        for at in range(0, len(CELLS), 100):
+            if at % 200 == 0:
+                licence = f"L-{rng.getrandbits(96):024x}", rng.choice(["tenant:acme", "tenant:bolt"])
+                licences.append([*licence, 1, "active", "2040-01-01", 1])
+            held = str(sorted(cells[at : at + 100])).replace(" ", "")
+            blocks.append([f"{rng.getrandbits(96):024x}", *licence[::-1], "unpaired", low_hz, low_hz + 5 * MHZ, held])
+    rng.shuffle(blocks)
+    for table, rows in [("licence", licences), ("block", blocks)]:
+        lines = "".join("\t".join(map(str, row)) + "\n" for row in rows)
+        sql(f"copy {table} from stdin;\n{lines}\\.\n")
+
+
+def timed(name, max_seconds, *request):
+    began = time.monotonic()
+    reply = expect(*request)
+    seconds = time.monotonic() - began
+    print(f"{name}: {seconds:.2f} s")
+    assert seconds < max_seconds
+    return reply
+
+
+def filing(channels, draw_cells):
+    blocks = [block(703 + 5 * channel, draw_cells()) for channel in channels]
+    return "POST", "/licences", {"expires_on": "2040-01-01", "blocks": blocks}
+
+
+def neighbors():
+    first = rng.randrange(len(CELLS) - 100)
+    return range(first, first + 100)
+
+
+def scattered():
+    return rng.sample(CELLS, 100)
+
+
+try:
+    start(PORTS[0])
+    admin = set_plan()
+    acme, _, cora = [add_operator(admin, code) for code in ["acme", "bolt", "cora"]]
+    fill()
+    for draw in [neighbors, scattered]:
+        name = draw.__name__
+        timed(f"filing, {name}", 1, 201, acme, *filing(range(CHANNELS, CHANNELS + 10), draw))
+        timed(f"refusal, {name}", 1, 409, cora, *filing(rng.sample(range(CHANNELS), 10), draw))
+        cells = "&".join(f"cell={cell}" for cell in draw())
+        path = f"/free?low_hz={600 * MHZ}&high_hz={3703 * MHZ}&{cells}"
+        assert timed(f"free, {name}", 1, 200, cora, "GET", path)["total"] == 1
+    assert timed("clashing", 30, 200, admin, "GET", "/blocks?clashing=true")["total"] == 0
+finally:
+    stop_all()
