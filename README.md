@@ -2,13 +2,14 @@
 
 An HTTP register of who holds which radio spectrum, kept in Postgres. Operators file licences, and
 search by frequency and map cell. They see their own holdings in full, and a rival's only as occupied
-spans and cells. Staff see everything. A filing that breaks the band plan is refused. NOTES.md has
-the open questions and the finer rules.
+spans and cells. Staff see everything. A filing that breaks the band plan, or takes spectrum that a
+rival holds, is refused. NOTES.md has the open questions and the finer rules.
 
 ## Running it
 Build it with `stet build`, and set `DATABASE_URL` to a database on Postgres 14 or later. It creates
 its tables, their triggers and functions, and the first staff account. It listens on 127.0.0.1:8080
-unless you set `HOST` or `PORT`.
+unless you set `HOST` or `PORT`. A version from before `GET /free` still accepts clashes, so stop
+every copy of that when you upgrade.
 
     ADMIN_NAME=admin ADMIN_PASSWORD='a long admin password' tmp/main
 
@@ -30,6 +31,7 @@ searches:
       {"link": "uplink", "low_hz": 703000000, "high_hz": 713000000, "cells": [17, 18]},
       {"link": "downlink", "low_hz": 758000000, "high_hz": 768000000, "cells": [17, 18]}]}'
     api $key '/blocks?low_hz=710000000&high_hz=760000000&cell=18&sort=-low_hz'
+    api $key '/free?low_hz=700000000&high_hz=735000000&cell=18&paired=true'
 
 ## Routes
 | Route | Who | What it does |
@@ -49,10 +51,17 @@ searches:
 | `POST /licences/:number/surrender` | Its holder | Gives it up |
 | `PATCH /licences/:number` | Staff | Sets `expires_on`, or `status` to `active`, `surrendered`, `revoked` or `expired` |
 | `GET /blocks` | Operators, staff | Searches the register |
+| `GET /free` | Operators, staff | Finds free spans |
 
 A filing that breaks the plan gets 422, with a `code` such as `off_raster` or `wrong_duplex_gap`. A
 filing that the same person or key sends again within a day, with the same `Idempotency-Key` header,
 is saved once. The repeat gets the first reply, or 409 `already_done` if that was over 1 MiB.
+
+Two blocks clash if they share some width and a cell, and belong to active licences of different
+operators. A filing, an amendment or a ruling that restores a licence gets 409 `occupied` if it would
+make a clash, and has no other fault. The reply's `taken` has the lowest `cell` that's refused, and
+the lowest `hz` that's refused there. Clashes from an older version stay. Those licences can be
+renewed and ended, and an amendment is refused only for what it adds.
 
 Each copy of the server runs four of an operator's requests at once, and at most three for its keys
 or for any one person. The rest wait their turn, and get 429 `busy` if that takes over 25 s.
@@ -67,15 +76,33 @@ parameter is optional:
 | `cell`, `status` | That have any of the values. Repeat the parameter for each |
 | `expires_from`, `expires_to` | That expire between these dates, inclusive. Never a rival's |
 | `holder`, `licence` | With this operator's code or licence number. Never a rival's |
+| `clashing` | That clash, if it's `true`, which is its only value. Never a rival's |
 | `sort` | In an order such as `-expires_on,low_hz`. The other keys are `high_hz`, `width_hz`, `link`, `status`, `holder` and `licence` |
 | `limit`, `after` | Up to 100 at a time, after the page whose `next` this is |
 
 A search gets 400 for any other parameter, or for an empty one apart from `sort` and `after`, and the
-reply's `field` names it. It also gets 400 if `expires_from` is later than `expires_to`.
+reply's `field` names it. It also gets 400 if `expires_from` is later than `expires_to`, or if it has
+a body.
+
+`GET /free` replies with the spans that no active licence uses in any of the cells, not even the
+caller's. They're lowest first, on the raster, and as wide as they can be. Its pages and its 400s are
+as in a search, and it gets 409 `no_plan` until there's a plan.
+
+| Parameter | Finds spans |
+|-|-|
+| `low_hz`, `high_hz` | Inside this range, which needn't be on the raster. Both are required |
+| `cell` | That are free in all of these cells. At least one is required |
+| `width_hz` | That are at least this wide |
+| `paired` | That are also free when moved up by the duplex gap, if it's `true`. `width_hz` then can't be over the gap |
 
 Frequencies are whole hertz, up to 3,000 GHz. An operator may have 1,000 keys and 100,000 licences, a
 licence 100 blocks and a block 10,000 cells, in a request of up to 2 MB. A search may name 1,000
 cells.
+
+With 300,000 blocks of 100 cells, on four cores, filing ten more takes up to 0.6 s, and so does `GET
+/free` for 100 cells. `clashing=true` reads every block that's near those which the other parameters
+find. If that's the whole register, each page takes 10 to 15 s, so search a band at a time if the
+register is much larger, or the server is busy.
 
 ## How sure it is
 ### Proved
@@ -99,14 +126,29 @@ Filing and changing a licence:
     an operator, and log in to that.
 
 These are about a licence once it's loaded, and up to where it's saved. A request can be refused
-before that, for its caller, size or form, for the quota, or because there's no plan. That a valid
-request gets through is only tested, and so is working out who sent it.
+before that, for its caller, size or form, for the quota, or because there's no plan. It can be
+refused afterward for a clash. That a valid request gets through is only tested, and so is working
+out who sent it.
+
+Clashes:
+- Given a licence's blocks before and after a change, and some rivals' blocks, the check for clashes
+  refuses exactly when the licence would share a frequency in a cell with one of those, and didn't
+  hold it before. It names the lowest such cell, and the lowest such frequency there.
+- Every change to a licence that succeeds has been through the function that looks for clashes. That
+  this gives the check the right blocks, finds every rival's, and is safe in a race is only tested.
+
+Free spans, given the spans that are in use in the cells:
+- Each span that's offered is inside the range, on the raster, wide enough and unused. For a pair,
+  its downlink is unused too, and doesn't pass 3,000 GHz.
+- Any span that meets those conditions is inside one that's offered. They're lowest first, and no
+  two touch.
+- Finding the spans that are in use is only tested, and so are reading the request and paging.
 
 Searching:
 - A search's filter passes a block exactly when they share a span of nonzero width, and it meets
   each condition on status, expiry, holder and number. A block that lacks one of those last three,
-  as a rival's does, meets no condition on it. Cells aren't in the filter, so matching them is only
-  tested, and so is that the SQL applies the filter.
+  as a rival's does, meets no condition on it. Cells and `clashing` aren't in the filter, so matching
+  them is only tested, and so is that the SQL applies the filter.
 - Whatever rows the database returns, an operator is shown a block's link, holder, number, status
   and expiry only if the row names that operator as its holder. This covers what each item shows. It
   doesn't cover which items are found, their order, `total` or `next`, which the SQL decides.
@@ -121,16 +163,23 @@ Searching:
 ### Only tested
 - Finding, sorting, counting and paging agree with a plain list of licences. That's tried for each
   sort key in both directions, a block at a time, and for generated searches with up to 1,000 cells.
+- Refusals for clashes, `clashing=true` and `GET /free` agree with that list too, over generated
+  histories that begin with old clashes.
+- Of rivals who race to file, amend or restore the same spectrum, exactly one gets it, on one copy of
+  the server or two. Searches, renewals and surrenders don't wait for them.
 - Blocks that cover wide areas don't slow a search for other cells.
 - Which blocks a search finds, their order, `total` and `next` tell an operator nothing of a rival's
-  holder, licence numbers or expiry. The tests change those, and compare every page byte for byte.
-  How long a search takes isn't covered.
+  holder, licence numbers or expiry, and nor do `GET /free` or `taken`. The tests change those, and
+  compare every page byte for byte. How long a request takes isn't covered.
 - An operator can't read or change a rival's licence, and sessions and keys end when they should,
   even while they're busy.
 - Disabling someone revokes every key that they made, and no other. That's tried for generated
   histories of people and keys, in races, and on a database from an older version.
 - Only staff and an operator's own people can list or revoke its keys, and it can have 1,000.
-- A search that has an unknown or empty parameter, or its dates in the wrong order, is refused.
-- One operator's slow requests don't hold up anyone else's.
+- A search that has a body, an unknown or empty parameter, or its dates in the wrong order, is
+  refused.
+- One operator's slow requests don't hold up anyone else's, apart from a brief wait while its
+  filing, amendment or restoring is committed.
+- The times for 300,000 blocks, by slow/register.py, which is run by hand.
 - Reading requests, writing replies, and loading, locking and saving a licence, even with retries,
   restarts and racing scripts.
