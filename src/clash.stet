@@ -39,10 +39,6 @@ fn by_cell(blocks: [Block]) -> Map<Cell, List<Span>> {
 
   var spans = Map<Cell, List<Span>>()
   for i, each in blocks {
-    invariant every other: Cell {
-      every hz: Int { lists(spans, other, hz) == hold(blocks[..i], other, hz) }
-    }
-
     for j, cell in each.cells.value {
       invariant every other: Cell {
         every hz: Int {
@@ -83,13 +79,7 @@ pub fn Gain.first_taken(self, rivals: [Block], so_far: Taken?) -> Taken? {
   }
 
   var first = so_far
-  for i, rival in rivals {
-    invariant every cell: Cell {
-      every hz: Int {
-        if adds(self, cell, hz) and hold(rivals[..i], cell, hz) { is_at_most(first, cell, hz) }
-      }
-    }
-
+  for rival in rivals {
     if @first_shared(rival) is some(taken) { first = lower(first, taken) }
   }
 

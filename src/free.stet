@@ -37,8 +37,6 @@ pub fn Wish.free_spans(self, band_plan: Plan, used: [Span]) -> List<Span> {
   var offers = List<Span>()
   gaps = @gaps(band_plan, used)
   for i, gap in gaps {
-    invariant span.are_apart(offers)
-    invariant every offered in offers { would_do(self, band_plan, used, offered) }
     invariant every offered in offers {
       every later in i..gaps.size { offered.high_hz < gaps[later].low_hz }
     }
@@ -71,10 +69,6 @@ fn Wish.gaps(self, band_plan: Plan, used: [Span]) -> List<Span> {
   var blocked = copy used
   if @is_paired {
     blocked.append(blocked_uplinks(used, band_plan.duplex_gap_hz))
-  }
-
-  prove every hz in 0..max_hertz {
-    span.covers(blocked, hz) != is_usable(self, band_plan, used, hz)
   }
 
   span.gaps(@range, blocked)

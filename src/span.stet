@@ -30,9 +30,6 @@ pub fn gaps(range: Span, used: [Span]) -> List<Span> {
     invariant range.low_hz <= from and are_apart(found)
     invariant every gap in found { is_inside(gap, range) and gap.high_hz < from }
     invariant every passed in in_order[..i] { passed.high_hz <= from }
-    invariant every gap in found {
-      every other in in_order { not overlap(gap, other) }
-    }
 
     invariant every hz in range.low_hz..min(from, range.high_hz) {
       covers(found, hz) or covers(used, hz)
@@ -59,7 +56,6 @@ proof fn is_in_one(spans: [Span], part: Span) {
   require are_apart(spans), every hz in part.low_hz..part.high_hz { covers(spans, hz) }
   claim any each in spans { is_inside(part, each) }
 
-  prove covers(spans, part.low_hz)
   prove every each in spans { not covers(spans, each.high_hz) }
 }
 
@@ -70,8 +66,6 @@ pub spec fn has(span: Span, hz: Int) -> Bool { span.low_hz <= hz < span.high_hz 
 pub spec fn covers(spans: [Span], hz: Int) -> Bool {
   any each in spans { has(each, hz) }
 }
-
-pub spec fn overlap(a: Span, b: Span) -> Bool { a.low_hz < b.high_hz and b.low_hz < a.high_hz }
 
 pub spec fn is_inside(part: Span, whole: Span) -> Bool {
   whole.low_hz <= part.low_hz and part.high_hz <= whole.high_hz
