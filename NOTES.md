@@ -1,9 +1,10 @@
 # Notes
 
 ## Open questions about the spec
-- **May I file again over a clash that I already have?** Taken as no. Only an amendment keeps a
-  clash, and only where that same licence holds the spectrum. What my other licences hold doesn't
-  count, and nor does what an ended licence held before staff restore it.
+- **May a transfer make a clash?** Taken as no, because of rule 13, though the ticket names no such
+  refusal. It gets 409 `occupied` if the licence would be active, and overlaps an active one that
+  isn't the buyer's. That may be another of the seller's, or a third operator's in an old clash. So
+  two of a seller's licences that overlap can't both be sold while both are active.
 
 ## Rules that must always hold
 1. Every block in the register starts and ends a whole number of steps from the plan's origin.
@@ -15,7 +16,7 @@
    from a refusal: not from its rows, its counts, its order or its pages.
 5. Nobody but my people and keys amends my blocks, and an amendment is saved whole or not at all.
 6. Once my filing or amendment is accepted, my licence holds exactly the blocks and cells that I sent.
-7. Only staff change a licence's expiry, or bring it back once it has ended.
+7. Only staff change a licence's expiry or holder, or bring it back once it has ended.
 8. I or staff can revoke a key however busy its script is. Only the requests that have begun can
    finish.
 9. A rival's slow requests can't take all of the database's connections from mine.
@@ -27,11 +28,16 @@
 13. No change makes me share a frequency in a cell with a rival, unless we shared it just before.
     When rivals race for the same free spectrum, exactly one gets it.
 14. `GET /free` offers me nothing that's in use, and hides nothing free that I asked for.
+15. A licence has exactly one holder at every moment, and a transfer alone never leaves its spectrum
+    free, even for an instant.
+16. Once my purchase is saved, the seller can't change the licence, even by a request that was
+    already under way.
 
 ## Other rules
 - Staff are trusted not to act as an operator. Any of them can add an account for one, choose its
   password and log in to it. They can add staff too, and an account keeps working after whoever
   added it is disabled.
+- A transfer needs only staff's word. Neither the seller nor the buyer confirms it.
 - The only limit on an operator's storage is the number of its licences, and ended ones count.
 - There's one plan for the whole register. The first filing fixes it for good, even if that licence
   is later ended.
@@ -39,8 +45,12 @@
   that's wider than the gap is refused.
 - A filing may overlap its operator's own blocks, and doesn't wait for approval. It may give any
   expiry, even one in the past.
-- A filing, an amendment or a restoring may wait briefly while a rival's is saved, even if they're
-  for different spectrum. Renewing and ending a licence don't wait for that.
+- I can't file, restore or buy over a clash that I already have. Only an amendment keeps a clash, and
+  only where that same licence holds the spectrum. What my other licences hold doesn't count, and nor
+  does what an ended licence held before staff restore it.
+- A filing, an amendment, a restoring or a transfer may wait briefly while a rival's is saved, even
+  if they're for different spectrum. Renewing and ending a licence don't wait for that.
+- A transfer takes its turn among the buyer's own changes.
 - With `clashing=true`, the other parameters choose among the blocks that clash. The clash itself
   may be at another frequency, or in another of the block's cells.
 - If spectrum is freed between two pages of `GET /free`, a span that has grown may come again. None
@@ -59,7 +69,8 @@
 - A search for a range of no width is refused, because an empty answer would make it look free.
 - In a sort by a licence's details, rivals' blocks are tied, and come last, or first if it's
   descending. Their status counts as `active`. Remaining ties are in a random but stable order.
-- A block that an amendment sends again unchanged keeps its place among those ties.
+- A block that's transferred, or that an amendment sends again unchanged, keeps its place among those
+  ties.
 - All of an operator's people have the same rights. Its keys can file, amend, surrender and read,
   but can't manage keys.
 - A key keeps working if its maker changes their password.
