@@ -212,6 +212,22 @@ test "a block's id says nothing of its licence" {
   })
 }
 
+// The access test only gets one guess at each parameter, because it adds a body to the later ones,
+// and a search refuses that. It guesses the first value that the set-up sent under that name, to
+// any route. So the first `after` has to suit a plain `GET /blocks`. The one for `GET /free` goes
+// in that route's shortest request, which the test copies.
+fn send_searches(person: TestClient, cell: Int) {
+  free = "/free?low_hz=700&high_hz=800&cell={cell}"
+  for path in [
+    "/blocks?after={person.get("/blocks?limit=1").text_at("next")}",
+    "{free}&after={person.get("{free}&limit=1&paired=true&width_hz=1").text_at("next")}",
+    "/blocks?sort=low_hz",
+    "/blocks?clashing=true",
+  ] {
+    expect person.get(path).status() == 200
+  }
+}
+
 fn set_up_operator(name: Str) -> Customer {
   admin = signed_in("admin")
   person = scenes.add_operator(admin, name)
@@ -224,12 +240,7 @@ fn set_up_operator(name: Str) -> Customer {
   expect scenes.amend(person, single, [span(713, 718, cells)]).status() == 200
   paired = scenes.file(script, scenes.pair_in(703, 713, cells))
   expect scenes.amend(script, paired, scenes.pair_in(708, 718, cells)).status() == 200
-  for path in ["/free?low_hz=700&high_hz=800&cell={cells[0]}&paired=true", "/blocks?sort=low_hz"] {
-    next = person.get("{path}&limit=1").text_at("next")
-    expect person.get("{path}&limit=1&after={next}").status() == 200
-  }
-
-  expect person.get("/blocks?clashing=true").status() == 200
+  send_searches(person, cells[0])
   _ = scenes.add_account(admin, "clerk-for-{name}", none)
   Customer {
     people: [person, script],
