@@ -249,7 +249,11 @@ pub fn blocks(reader: Reader) -> sql.Rows<Blocks> {
 }
 
 // The only way to write these tables is as a group.
-pub check HoldingKey { pub readonly group: db_group.Key, holder_id: Text, number: Text }
+pub check HoldingKey {
+  pub readonly group: db_group.Key,
+  pub readonly holder: owned.Tenant,
+  number: Text,
+}
 
 // Under a rival's number, the group is empty.
 pub fn holding_key(operator: Operator, number: Str) -> HoldingKey {
@@ -260,11 +264,17 @@ pub fn holding_key_for_staff(_: Staff<Text>, edit tx: Tx, number: Str) -> Holdin
   key_in(error.found(owned.owner_by_row_in(edit tx, Licences.whole(), "id", number)), number)
 }
 
+// Returns the key that a licence has once it's held by the operator that has this code.
+pub fn buyers_key_for_staff(_: Staff<Text>, edit tx: Tx, number: Str, code: Str) -> HoldingKey {
+  found = owned.owner_by_row_in(edit tx, Operators.whole(), "code", code)
+  key_in(error.check_field("holder", found, "must be an operator's code"), number)
+}
+
 fn key_in(holder: owned.Tenant, number: Str) -> HoldingKey {
   group = db_group.owned_tables(Licences.writable(holder))
     .with_table(Blocks.writable(holder))
     .key(["{number}"])
-  HoldingKey { group, holder_id: holder.id, number }
+  HoldingKey { group, holder, number }
 }
 
 // ## What a search reads
@@ -384,7 +394,7 @@ fn blocks_of(key: HoldingKey) -> sql.Rows<Placed> {
 }
 
 fn rivals_of(key: HoldingKey) -> sql.Rows<Placed> {
-  Blocks.whole().any_owner_read<Placed>("holder <> {key.holder_id}")
+  Blocks.whole().any_owner_read<Placed>("holder <> {key.holder.id}")
 }
 
 fn listed(edit tx: Tx, rows: sql.Rows<Placed>) -> List<Listed> {
@@ -483,8 +493,9 @@ pub fn in_use(edit tx: Tx, ids: [Text]) -> List<InUse> {
 }
 
 // ## Grants
-// A grant is a change that puts blocks into use. Each licence has the number of its latest. They're
-// numbered under a lock that's held until the commit, so they're committed in order.
+// A grant is a change that puts blocks into an operator's use. Each licence has the number of its
+// latest. They're numbered under a lock that's held until the commit, so they're committed in
+// order.
 
 type Grants {}
 Grants is tables.Shared { name = "licence_grant" }

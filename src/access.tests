@@ -147,6 +147,10 @@ fn disguise_acme(salt: Str) -> List<Sql> {
       delete from block
       where licence_id in (select id from licence where holder = 'tenant:acme' and revision <> 9)
       """,
+    """
+      delete from licence_grant
+      where licence_id in (select id from licence where holder = 'tenant:acme' and revision <> 9)
+      """,
     "delete from licence where holder = 'tenant:acme' and revision <> 9",
   ]
 }

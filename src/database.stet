@@ -166,6 +166,17 @@ pub Migrations is db.Schema {
           number bigint not null unique)
         """,
     ),
+    // A transfer deletes a licence's row and adds it again. If the latest grant went with it, that
+    // number would be used twice, and a change that had seen the first would miss the second.
+    db.step(
+      "grant_outlasts_transfer",
+      """
+        alter table licence_grant
+          drop constraint licence_grant_licence_id_fkey,
+          add constraint licence_grant_licence_id_fkey foreign key (licence_id) references licence
+            deferrable initially deferred
+        """,
+    ).ignorable(),
   ]
 
   plain = access.sql_functions

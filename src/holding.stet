@@ -15,6 +15,13 @@ pub Status is Row
 // Postgres has no year 0.
 pub type Expiry = Date where it.year >= 1, "must be in the year 1 or later"
 
+const code_characters = ascii_set("abcdefghijklmnopqrstuvwxyz0123456789-")
+
+// What clients know an operator by.
+pub type Code = Text
+  where 1 <= it.size <= 40 and it.bytes.all(byte => code_characters.has(byte)),
+    "must be 1 to 40 lower-case letters, digits or hyphens"
+
 pub data Licence is Row { plan_id: Int, status: Status, expires_on: Expiry, revision: Int }
 
 // `blocks` is keyed by the blocks' ids. A number that isn't in use has an empty holding.
@@ -109,9 +116,10 @@ pub fn Holding.surrender(edit self) {
 }
 
 // What staff may set. A field that's left out stays as it is.
-pub data Ruling { status: Status? = none, expires_on: Expiry? = none }
+pub data Ruling { status: Status? = none, expires_on: Expiry? = none, holder: Code? = none }
 pub Ruling is Json { null_is_none = false }
 
+// The holder is part of the key that a holding is saved under, so it isn't changed here.
 pub fn Holding.apply(edit self, ruling: Ruling) {
   claim succeeds == (old @licence is not none)
   claim if succeeds and (old @licence) is some(before) {

@@ -129,11 +129,11 @@ fn surrender(operator: Operator, edit tx: Tx, number: Str) -> Shown {
   show(operator.reader(), edit tx, number)
 }
 
-// Staff renew, end or restore a licence.
+// Staff renew, end, restore or transfer a licence.
 fn rule_on(staff: Staff<Text>, edit tx: Tx, number: Str, ruling: Ruling) -> Shown {
   claim before Holding.apply(_, applied) { applied == ruling }
   claim if succeeds { Holding.apply returned _ }
 
-  register.update_as_staff(edit tx, staff, number, (held, _) => held.apply(ruling))
+  register.update_as_staff(edit tx, staff, number, ruling.holder, (held, _) => held.apply(ruling))
   show(access.staff_reader(staff), edit tx, number)
 }

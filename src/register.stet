@@ -17,9 +17,14 @@ pub fn update_as_holder(edit tx: Tx, operator: Operator, number: Str, change: Ch
   update(edit tx, key, (held, current) => keep_holder_rules(edit held, current, change))
 }
 
-// Changes any operator's licence.
-pub fn update_as_staff(edit tx: Tx, staff: Staff<Text>, number: Str, change: Change) {
+// Changes any operator's licence. If `holder` is another operator's code, it then becomes theirs.
+pub fn update_as_staff(edit tx: Tx, staff: Staff<Text>, number: Str, holder: Str?, change: Change) {
   key = access.holding_key_for_staff(staff, edit tx, number)
+  if holder is some(code) {
+    to = access.buyers_key_for_staff(staff, edit tx, number, code)
+    if to.holder.id != key.holder.id { return transfer(edit tx, key, to, change) }
+  }
+
   update(edit tx, key, (held, current) => keep_staff_rules(edit held, current, change))
 }
 
@@ -62,6 +67,32 @@ fn update(edit tx: Tx, key: HoldingKey, change: Change) {
   )
 
   clashes.refuse_new(edit tx, key, before, after.in_use())
+}
+
+// What the seller and the buyer hold under one number.
+data Sale { seller: Holding = Holding {}, buyer: Holding = Holding {} }
+
+// Like `update`, but the holding is saved under another key. The seller's is locked too, so a
+// change of theirs that was waiting for it then finds nothing.
+fn transfer(edit tx: Tx, from: HoldingKey, to: HoldingKey, change: Change) {
+  current = access.current_plan(edit tx)
+  (_, after) = db_group.update_several(
+    edit tx,
+    Sale {},
+    (sale, groups) => {
+      groups.add(from.group, edit sale.seller, tables, held => held.is_valid(current.plan))
+      groups.add(to.group, edit sale.buyer, tables, held => held.is_valid(current.plan))
+    },
+    sale => hand_over(edit sale, current, change),
+  )
+
+  // All of it is new to the buyer, and the seller is now one of its rivals.
+  clashes.refuse_new(edit tx, to, Map(), after.buyer.in_use())
+}
+
+fn hand_over(edit sale: Sale, current: StoredPlan, change: Change) {
+  keep_rules(edit sale.seller, current, (held, _) => keep_staff_rules(edit held, current, change))
+  sale.buyer = replace(edit sale.seller, Holding {})
 }
 
 fn tables(edit held: Holding, edit group: db_group.Tables) {

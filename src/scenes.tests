@@ -231,3 +231,7 @@ pub fn pair_in(low_hz: Int, high_hz: Int, cells: List<Int>) -> List<Sent> {
 pub fn surrender(client: TestClient, licence: Reply) -> Reply {
   client.post("{path_of(licence)}/surrender", "")
 }
+
+pub fn transfer(staff: TestClient, licence: Reply, buyer: Str) -> Reply {
+  staff.patch(path_of(licence), json.object().put("holder", buyer).finish())
+}

@@ -11,6 +11,7 @@ import server/row_ids { Id }
 import server/verbs { Verbs }
 import ./access { Account, Operators }
 import ./database { accounts }
+import ./holding { Code }
 import ./key_routes
 
 pub fn add_routes(edit router: http.Router<Text>) {
@@ -27,12 +28,6 @@ pub fn add_routes(edit router: http.Router<Text>) {
 type Paging = owned.Wanted<100>
 
 // ## Operators
-
-const code_characters = ascii_set("abcdefghijklmnopqrstuvwxyz0123456789-")
-
-type Code = Text
-  where 1 <= it.size <= 40 and it.bytes.all(byte => code_characters.has(byte)),
-    "must be 1 to 40 lower-case letters, digits or hyphens"
 
 type Name = Text where 1 <= it.char_count() <= 200
 

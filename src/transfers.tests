@@ -1,0 +1,221 @@
+// Transferring a licence to another operator.
+import json
+import server/scenarios { Reply, TestClient }
+import server/test_db
+import ./scenes { amend, file, pair_in, path_of, span, surrender, transfer }
+
+with scenarios
+
+// Acme holds the pair P in cells 5 and 6, and Q in cell 6. Bolt and Cora hold nothing.
+data Market {
+  admin: TestClient,
+  acme: TestClient,
+  bolt: TestClient,
+  cora: TestClient,
+  p: Reply,
+  q: Reply,
+}
+
+fn with_market(scene: fn(Market)) {
+  scenes.with_register(people => {
+    scenes.Register { admin, acme, bolt } = people
+    scene(Market {
+      admin,
+      acme,
+      bolt,
+      cora: scenes.add_operator(admin, "cora"),
+      p: file(acme, pair_in(703, 713, [5, 6])),
+      q: file(acme, [span(723, 728, [6])]),
+    })
+  })
+}
+
+fn state_of(licence: Reply) -> (Text, Text, Int) {
+  expect licence.status() == 200
+  (licence.text_at("holder"), licence.text_at("status"), licence.int_at("revision"))
+}
+
+fn is_occupied(reply: Reply, cell: Int, hz: Int) -> Bool {
+  reply.status() == 409
+    and reply.text_at("code") == "occupied"
+    and (reply.int_at("taken.cell"), reply.int_at("taken.hz")) == (cell, hz)
+}
+
+fn Market.is_unchanged(self, licence: Reply) -> Bool {
+  @admin.get(path_of(licence)).body == licence.body
+}
+
+test "a transfer gives the buyer the whole licence, and to the seller it no longer exists" {
+  with_market(given => {
+    sold = transfer(given.admin, given.p, "bolt")
+    expect state_of(sold) == ("bolt", "active", 2)
+    for field in ["number", "blocks", "expires_on"] {
+      expect sold.json_at(field) == given.p.json_at(field)
+    }
+
+    script = scenes.script_with(scenes.add_key(given.bolt, scenes.password_of("bolt")))
+    expect script.get(path_of(sold)).body == sold.body
+    expect given.acme.get(path_of(sold)).status() == 404
+    expect amend(given.acme, sold, pair_in(703, 708, [5, 6])).status() == 404
+    expect surrender(given.acme, sold).status() == 404
+    expect given.acme.get(path_of(given.q)).body == given.q.body
+    expect is_occupied(file(given.acme, [span(703, 708, [5])]), 5, 703)
+    expect state_of(surrender(script, sold)) == ("bolt", "surrendered", 3)
+  })
+}
+
+test "after a transfer, searches show the buyer's blocks, and nothing more is free" {
+  with_market(given => {
+    free = "/free?low_hz=700&high_hz=735&cell=6"
+    offers = `[{"low_hz":713,"high_hz":723},{"low_hz":728,"high_hz":733}]`
+    expect given.acme.get(free).json_at("items") == offers
+    seen_by_cora = given.cora.get("/blocks?cell=5&limit=1").body
+    expect transfer(given.admin, given.p, "bolt").status() == 200
+
+    for client in [given.bolt, given.admin] {
+      found = client.get("/blocks?cell=5")
+      expect found.int_at("total") == 2
+      for i in 0..2 {
+        expect found.text_at("items.{i}.holder") == "bolt"
+        expect found.text_at("items.{i}.licence") == given.p.text_at("number")
+      }
+    }
+
+    for client in [given.acme, given.cora] {
+      found = client.get("/blocks?cell=5")
+      expect found.int_at("total") == 2
+      expect found.json_at("items")
+        == `[{"low_hz":703,"high_hz":713,"cells":[5,6]},{"low_hz":758,"high_hz":768,"cells":[5,6]}]`
+    }
+
+    expect given.acme.get("/blocks?licence={given.p.text_at("number")}").int_at("total") == 0
+    own = given.acme.get("/blocks?holder=acme")
+    expect own.int_at("total") == 1 and own.text_at("items.0.licence") == given.q.text_at("number")
+    expect given.acme.get(free).json_at("items") == offers
+
+    // Not even a cursor tells a third operator of the sale.
+    expect given.cora.get("/blocks?cell=5&limit=1").body == seen_by_cora
+  })
+}
+
+test "the buyer amends a licence from its new revision, and it can be transferred back" {
+  with_market(given => {
+    sold = transfer(given.admin, given.p, "bolt")
+    narrower = pair_in(703, 708, [5, 6])
+    stale = amend(given.bolt, given.p, narrower)
+    expect stale.status() == 409 and stale.text_at("code") == "stale_revision"
+    expect state_of(amend(given.bolt, sold, narrower)) == ("bolt", "active", 3)
+
+    expect transfer(given.admin, sold, "acme").status() == 200
+    returned = given.acme.get(path_of(sold))
+    expect state_of(returned) == ("acme", "active", 4)
+    expect returned.json_at("blocks") == json.encode(narrower)
+    expect given.bolt.get(path_of(sold)).status() == 404
+  })
+}
+
+test "a transfer may come with an expiry, and its holder has to be an operator's code" {
+  with_market(given => {
+    path = path_of(given.q)
+    sold = given.admin.patch(path, `{"holder":"bolt","expires_on":"2045-01-01"}`)
+    expect state_of(sold) == ("bolt", "active", 2) and sold.text_at("expires_on") == "2045-01-01"
+
+    for holder in [`"nobody"`, "null", "5", `""`, `"Acme"`, `"tenant:acme"`, `"a\u0000"`] {
+      for rest in ["", `,"expires_on":"2050-01-01"`] {
+        refused = given.admin.patch(path, "\{\"holder\":{holder}{rest}}")
+        expect (holder, refused.status(), refused.text_at("field")) == (holder, 400, "holder")
+      }
+    }
+
+    expect given.is_unchanged(sold)
+    expect state_of(transfer(given.admin, sold, "bolt")) == ("bolt", "active", 3)
+  })
+}
+
+test "an ended licence can be transferred, and stays ended unless it's restored" {
+  with_market(given => {
+    ended = surrender(given.acme, given.q)
+    expect state_of(transfer(given.admin, ended, "cora")) == ("cora", "surrendered", 3)
+    expect given.cora.get("/blocks?status=surrendered").int_at("total") == 1
+    expect given.acme.get("/blocks?status=surrendered").int_at("total") == 0
+
+    restored = given.admin.patch(path_of(ended), `{"holder":"bolt","status":"active"}`)
+    expect state_of(restored) == ("bolt", "active", 4)
+  })
+}
+
+test "only staff transfer a licence, and only one that exists" {
+  with_market(given => {
+    for client in [given.acme, given.bolt] {
+      expect transfer(client, given.p, "bolt").status() == 403
+    }
+
+    expect given.is_unchanged(given.p)
+    expect given.admin.patch("/licences/L-0", `{"holder":"bolt"}`).status() == 404
+  })
+}
+
+test "a repeat doesn't transfer again, or show the seller what it has sold" {
+  with_market(given => {
+    (acme, admin) = (
+      given.acme.with_header("idempotency-key", "k"),
+      given.admin.with_header("idempotency-key", "k"),
+    )
+    filed = file(acme, [span(803, 808)])
+    _ = simulate(only: [:lost_reply], () => transfer(admin, filed, "bolt"))
+    expect state_of(transfer(admin, filed, "bolt")) == ("bolt", "active", 2)
+
+    repeat = file(acme, [span(803, 808)])
+    expect repeat.status() == 409 and repeat.text_at("code") == "already_done"
+  })
+}
+
+// ## Clashes
+
+test "a transfer is refused whole if the seller would keep some of the same spectrum" {
+  with_market(given => {
+    kept = file(given.acme, [span(763, 773, [6, 7])])
+    ruling = `{"holder":"bolt","expires_on":"2045-01-01"}`
+    expect is_occupied(given.admin.patch(path_of(given.p), ruling), 6, 763)
+    expect given.is_unchanged(given.p)
+
+    // An ended licence clashes with nothing, so this is how both are sold.
+    expect given.admin.patch(path_of(kept), `{"holder":"bolt","status":"revoked"}`).status() == 200
+    expect is_occupied(given.admin.patch(path_of(kept), `{"status":"active"}`), 6, 763)
+    expect transfer(given.admin, given.p, "bolt").status() == 200
+    expect given.admin.patch(path_of(kept), `{"status":"active"}`).status() == 200
+  })
+}
+
+test "a transfer can't restore a licence over anyone's but the buyer's" {
+  with_market(given => {
+    ended = surrender(given.acme, given.q)
+    expect file(given.cora, [span(723, 728, [6])]).status() == 201
+    path = path_of(ended)
+    expect is_occupied(given.admin.patch(path, `{"holder":"bolt","status":"active"}`), 6, 723)
+    expect given.is_unchanged(ended)
+    expect given.admin.patch(path, `{"holder":"cora","status":"active"}`).status() == 200
+  })
+}
+
+test "an old clash doesn't pass to a buyer, and selling to the other side ends it" {
+  with_market(given => {
+    _ = scenes.file_unchecked(given.cora, [span(708, 718, [5])])
+    expect is_occupied(transfer(given.admin, given.p, "bolt"), 5, 708)
+    expect state_of(transfer(given.admin, given.p, "acme")) == ("acme", "active", 2)
+    expect state_of(transfer(given.admin, given.p, "cora")) == ("cora", "active", 3)
+    expect given.admin.get("/blocks?clashing=true").int_at("total") == 0
+  })
+}
+
+fn latest_grant() -> Text? { test_db.rows("select max(number) from licence_grant")[0][0] }
+
+// A change that's under way only looks again at grants with a later number than it has seen.
+test "an active licence's transfer is a new grant, and no transfer takes a grant away" {
+  with_market(given => {
+    expect latest_grant() == "2"
+    expect transfer(given.admin, given.q, "bolt").status() == 200 and latest_grant() == "3"
+    ended = surrender(given.bolt, given.q)
+    expect transfer(given.admin, ended, "cora").status() == 200 and latest_grant() == "3"
+  })
+}
