@@ -248,6 +248,10 @@ pub fn blocks(reader: Reader) -> sql.Rows<Blocks> {
   }
 }
 
+pub fn count_licences(edit tx: Tx, holder: owned.Tenant) -> Int {
+  row.required(tx.one<Int>("select count(*) from {Licences.readable(holder)}"))
+}
+
 // The only way to write these tables is as a group.
 pub check HoldingKey {
   pub readonly group: db_group.Key,

@@ -4,7 +4,6 @@ import error
 import json { Json }
 import server/db { Tx }
 import server/http { Created, Staff }
-import server/row
 import server/row_ids { Id }
 import server/verbs { Verbs }
 import ./access { HeldLicence, Licences, Operator, Operators, Reader }
@@ -24,8 +23,6 @@ pub fn add_routes(edit router: http.Router<Text>) {
     group.change("PUT /licences/:number/blocks", amend)
   })
 }
-
-const max_licences_per_operator = 100_000
 
 type FiledBlocks = List<Block> where it.size <= 100, "can't have over 100 blocks"
 
@@ -88,14 +85,7 @@ fn file(operator: Operator, edit tx: Tx, filing: Filing) -> Created<Shown> {
 
   claim if succeeds { Holding.file returned _ }
 
-  count = row.required(tx.one<Int>("select count(*) from {access.licences(operator.reader())}"))
-  if count >= max_licences_per_operator {
-    fail error.conflict(
-      "An operator can have {max_licences_per_operator} licences.",
-      code: "too_many_licences",
-    )
-  }
-
+  register.check_quota(edit tx, operator.tenant)
   number = "L-{random_id()}"
   blocks = with_new_ids(filing.blocks)
   register.update_as_holder(edit tx, operator, number, (held, current) => {

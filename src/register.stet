@@ -3,6 +3,7 @@ import error
 import server/db { Tx }
 import server/db_group
 import server/http { Staff }
+import server/owned
 import ./access { HoldingKey, Operator, StoredPlan }
 import ./clashes
 import ./holding { Holding }
@@ -10,6 +11,18 @@ import ./plan
 import ./plan { Plan }
 
 pub type Change = pure fn(edit Holding, StoredPlan) fails error.Error
+
+const max_licences_per_operator = 100_000
+
+// Fails unless the operator has room for one more licence. It has to be locked already.
+pub fn check_quota(edit tx: Tx, operator: owned.Tenant) {
+  if access.count_licences(edit tx, operator) >= max_licences_per_operator {
+    fail error.conflict(
+      "An operator can have {max_licences_per_operator} licences.",
+      code: "too_many_licences",
+    )
+  }
+}
 
 // Changes one of the operator's own licences, or files one.
 pub fn update_as_holder(edit tx: Tx, operator: Operator, number: Str, change: Change) {
@@ -75,6 +88,10 @@ data Sale { seller: Holding = Holding {}, buyer: Holding = Holding {} }
 // Like `update`, but the holding is saved under another key. The seller's is locked too, so a
 // change of theirs that was waiting for it then finds nothing.
 fn transfer(edit tx: Tx, from: HoldingKey, to: HoldingKey, change: Change) {
+  // The buyer's own changes take this lock as they're admitted.
+  tx.lock(to.holder)
+  check_quota(edit tx, to.holder)
+
   current = access.current_plan(edit tx)
   (_, after) = db_group.update_several(
     edit tx,

@@ -1,6 +1,9 @@
 // Transferring a licence to another operator.
 import json
-import server/scenarios { Reply, TestClient }
+import sql
+import tasks
+import server/db
+import server/scenarios { Reply, TestClient, wait }
 import server/test_db
 import ./scenes { amend, file, pair_in, path_of, span, surrender, transfer }
 
@@ -167,6 +170,69 @@ test "a repeat doesn't transfer again, or show the seller what it has sold" {
 
     repeat = file(acme, [span(803, 808)])
     expect repeat.status() == 409 and repeat.text_at("code") == "already_done"
+  })
+}
+
+// ## The buyer's quota
+
+// Gives Bolt the surrendered licences B1, B2 and so on, in cell 900.
+fn give_bolt(count: Int) {
+  inserts: [Sql] = [
+    """
+      insert into licence select 'B' || n, 'tenant:bolt', id, 'surrendered', '2040-01-01', 2
+      from band_plan, generate_series(1, {count}) n
+      """,
+    """
+      insert into block
+      select id, holder, id, 'unpaired', 703, 708, '[900]' from licence where holder = 'tenant:bolt'
+      """,
+  ]
+  with db.Pool = db.new_pool(), db.Db = test_db.of_scene() {
+    for insert in inserts { expect db.execute(db.unchecked(insert)) == count }
+  }
+}
+
+fn is_over_quota(reply: Reply) -> Bool {
+  reply.status() == 409 and reply.text_at("code") == "too_many_licences"
+}
+
+test "a transferred licence counts toward the buyer's quota, and not the seller's" {
+  set_time_limit(5m)
+  with_market(given => {
+    give_bolt(100_000)
+    expect is_over_quota(transfer(given.admin, given.q, "bolt")) and given.is_unchanged(given.q)
+
+    // A clash is only reported if there's no other fault, and the present holder needs no room.
+    expect file(given.acme, [span(703, 708, [5])]).status() == 201
+    expect is_over_quota(transfer(given.admin, given.p, "bolt"))
+    expect given.admin.patch("/licences/B1", `{"holder":"bolt"}`).status() == 200
+
+    expect given.admin.patch("/licences/B1", `{"holder":"cora"}`).status() == 200
+    expect transfer(given.admin, given.q, "bolt").status() == 200
+    expect is_over_quota(file(given.bolt, [span(803, 808)]))
+  })
+}
+
+test "of a filing and two transfers that race for the buyer's last licence, one gets it" {
+  set_time_limit(5m)
+  with_market(given => {
+    give_bolt(99_999)
+
+    // Without the buyer's lock, all three would count its licences before any could add one.
+    (replies, _) = tasks.all(
+      () => {
+        wait(100ms)
+        tasks.map_index(3, i => match i {
+          0 => transfer(given.admin, given.p, "bolt")
+          1 => transfer(given.admin, given.q, "bolt")
+          else => file(given.bolt, [span(803, 808)])
+        })
+      },
+      () => scenes.hold("lock table licence in share mode", 1s),
+    )
+
+    expect replies.count(reply => reply.status() < 300) == 1
+    expect replies.count(reply => is_over_quota(reply)) == 2
   })
 }
 
