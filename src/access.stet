@@ -264,7 +264,10 @@ pub fn holding_key(operator: Operator, number: Str) -> HoldingKey {
   key_in(operator.tenant, number)
 }
 
+// Rulings on a licence take turns, so that it isn't transferred after its holder is looked up. This
+// lock comes first, and then the buyer's, the groups' and the grants'.
 pub fn holding_key_for_staff(_: Staff<Text>, edit tx: Tx, number: Str) -> HoldingKey {
+  tx.execute("select pg_advisory_xact_lock(hashtext(current_schema()), hashtext({number}))")
   key_in(error.found(owned.owner_by_row_in(edit tx, Licences.whole(), "id", number)), number)
 }
 
@@ -488,8 +491,16 @@ data LicenceStatus is Row { id: Text, status: Status }
 // Reads these blocks, apart from any that have gone or whose licences aren't active. That's no more
 // than a search would show of them.
 pub fn in_use(edit tx: Tx, ids: [Text]) -> List<InUse> {
+  active_among(edit tx, Blocks.whole().any_owner_read<Placed>("id = any({ids}::text[])"))
+}
+
+// The same, but also leaves out any that the key's holder has bought since they were listed.
+pub fn in_rivals_use(edit tx: Tx, key: HoldingKey, ids: [Text]) -> List<InUse> {
+  active_among(edit tx, rivals_of(key).where("id = any({ids}::text[])"))
+}
+
+fn active_among(edit tx: Tx, wanted: sql.Rows<Placed>) -> List<InUse> {
   statuses = Licences.whole().any_owner_read<LicenceStatus>("true")
-  wanted = Blocks.whole().any_owner_read<Placed>("id = any({ids}::text[])")
   tx.all<InUse>("""
     select id, 'unpaired' as link, low_hz, high_hz, cells from {wanted} placed
     where (select status from {statuses} held where held.id = placed.licence_id) = 'active'

@@ -24,23 +24,23 @@ pub fn refuse_new(edit tx: Tx, key: HoldingKey, before: Map<Text, Block>, after:
   // Where spectrum is crowded, the lowest cell is nearly always refused, and that saves reading the
   // many blocks that are near the others.
   if access.is_crowded(edit tx, key) {
-    early = first_taken(edit tx, gain, access.rivals_in(edit tx, key, lowest_cell))
+    early = first_taken(edit tx, key, gain, access.rivals_in(edit tx, key, lowest_cell))
     if early?.cell == lowest_cell { refuse(early) }
   }
 
   seen = access.latest_grant(edit tx)
-  refuse(first_taken(edit tx, gain, access.rivals_near(edit tx, key)))
+  refuse(first_taken(edit tx, key, gain, access.rivals_near(edit tx, key)))
   access.add_grant(edit tx, key)
-  refuse(first_taken(edit tx, gain, access.rivals_granted_after(edit tx, key, seen)))
+  refuse(first_taken(edit tx, key, gain, access.rivals_granted_after(edit tx, key, seen)))
 }
 
 // The rivals' blocks are in order of their first cells.
-fn first_taken(edit tx: Tx, gain: Gain, rivals: [Listed]) -> Taken? {
+fn first_taken(edit tx: Tx, key: HoldingKey, gain: Gain, rivals: [Listed]) -> Taken? {
   var first: Taken? = none
   for batch in batches(rivals, each => each.bytes) {
     if first is some(taken) and taken.cell < batch[0].first_cell { break }
-    blocks = access.in_use(edit tx, batch.map(each => each.id)).map(each => each.block)
-    first = gain.first_taken(blocks, first)
+    found = access.in_rivals_use(edit tx, key, batch.map(each => each.id))
+    first = gain.first_taken(found.map(each => each.block), first)
   }
 
   first

@@ -23,11 +23,10 @@ import ./search_routes
 import ./staff_routes
 import ./turns { TakingTurns }
 
-// Only these send writes of their own to the database. Licences and blocks are left to the first
-// two, where their rules are proved.
+// Only these send writes of their own to the database. Licences and blocks are left to the first,
+// where their rules are proved.
 claim never uses Db.write except [
   register.update,
-  register.transfer,
   plan_routes.replace_plan,
   staff_routes.add_operator,
   staff_routes.add_account,

@@ -26,19 +26,34 @@ pub fn check_quota(edit tx: Tx, operator: owned.Tenant) {
 
 // Changes one of the operator's own licences, or files one.
 pub fn update_as_holder(edit tx: Tx, operator: Operator, number: Str, change: Change) {
-  key = access.holding_key(operator, number)
-  update(edit tx, key, (held, current) => keep_holder_rules(edit held, current, change))
+  update(edit tx, :holder(operator), number, change)
 }
 
-// Changes any operator's licence. If `holder` is another operator's code, it then becomes theirs.
-pub fn update_as_staff(edit tx: Tx, staff: Staff<Text>, number: Str, holder: Str?, change: Change) {
-  key = access.holding_key_for_staff(staff, edit tx, number)
-  if holder is some(code) {
-    to = access.buyers_key_for_staff(staff, edit tx, number, code)
-    if to.holder.id != key.holder.id { return transfer(edit tx, key, to, change) }
-  }
+// Changes any operator's licence. If `buyer` is another operator's code, it then becomes theirs.
+pub fn update_as_staff(edit tx: Tx, staff: Staff<Text>, number: Str, buyer: Str?, change: Change) {
+  update(edit tx, :staff(staff, buyer), number, change)
+}
 
-  update(edit tx, key, (held, current) => keep_staff_rules(edit held, current, change))
+type Changer = holder(Operator) | staff(staff: Staff<Text>, buyer: Str?)
+
+fn update(edit tx: Tx, changer: Changer, number: Str, change: Change) {
+  claim if succeeds { clashes.refuse_new returned _ }
+
+  match changer {
+    :holder(operator) => {
+      key = access.holding_key(operator, number)
+      save(edit tx, key, (held, current) => keep_holder_rules(edit held, current, change))
+    }
+    :staff(staff, buyer) => {
+      key = access.holding_key_for_staff(staff, edit tx, number)
+      if buyer is some(code) {
+        to = access.buyers_key_for_staff(staff, edit tx, number, code)
+        if to.holder.id != key.holder.id { return transfer(edit tx, key, to, change) }
+      }
+
+      save(edit tx, key, (held, current) => keep_staff_rules(edit held, current, change))
+    }
+  }
 }
 
 fn keep_holder_rules(edit held: Holding, current: StoredPlan, change: Change) {
@@ -62,9 +77,7 @@ fn keep_staff_rules(edit held: Holding, current: StoredPlan, change: Change) {
 }
 
 // Locks a holding, calls `change` on it, and saves the difference. A clash undoes that.
-fn update(edit tx: Tx, key: HoldingKey, change: Change) {
-  claim if succeeds { clashes.refuse_new returned _ }
-
+fn save(edit tx: Tx, key: HoldingKey, change: Change) {
   current = access.current_plan(edit tx)
   (before, after) = db_group.update(
     edit tx,
@@ -85,7 +98,7 @@ fn update(edit tx: Tx, key: HoldingKey, change: Change) {
 // What the seller and the buyer hold under one number.
 data Sale { seller: Holding = Holding {}, buyer: Holding = Holding {} }
 
-// Like `update`, but the holding is saved under another key. The seller's is locked too, so a
+// Like `save`, but the holding is saved under another key. The seller's is locked too, so a
 // change of theirs that was waiting for it then finds nothing.
 fn transfer(edit tx: Tx, from: HoldingKey, to: HoldingKey, change: Change) {
   // The buyer's own changes take this lock as they're admitted.

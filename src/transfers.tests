@@ -285,3 +285,106 @@ test "an active licence's transfer is a new grant, and no transfer takes a grant
     expect transfer(given.admin, ended, "cora").status() == 200 and latest_grant() == "3"
   })
 }
+
+// ## Races
+
+// Returns the replies to a transfer of Q to Bolt, and to `meanwhile`, which is sent once that
+// transfer has been saved and before it's committed.
+fn Market.during_transfer(self, meanwhile: concurrent fn() -> Reply) -> (Reply, Reply) {
+  (sold, other, _) = tasks.all(
+    () => {
+      wait(100ms)
+      transfer(@admin, @q, "bolt")
+    },
+    () => {
+      wait(500ms)
+      meanwhile()
+    },
+    () => scenes.hold("lock table licence_grant in share mode", 2s),
+  )
+
+  (sold, other)
+}
+
+test "a seller's change that was waiting for a transfer gets 404" {
+  is_amendment = each(true, false)
+  with_market(given => {
+    (sold, late) = given.during_transfer(() => if is_amendment {
+      amend(given.acme, given.q, [span(723, 733, [6])])
+    } else {
+      surrender(given.acme, given.q)
+    })
+
+    expect late.status() == 404
+    expect state_of(sold) == ("bolt", "active", 2) and given.is_unchanged(sold)
+  })
+}
+
+test "until a transfer is committed the licence is the seller's, and its spectrum is never free" {
+  with_market(given => {
+    (sold, refused) = given.during_transfer(() => {
+      expect given.acme.get(path_of(given.q)).body == given.q.body
+      expect given.bolt.get(path_of(given.q)).status() == 404
+      expect given.cora.get("/free?low_hz=723&high_hz=728&cell=6").int_at("total") == 0
+      file(given.cora, [span(723, 728, [6])])
+    })
+
+    expect sold.status() == 200 and is_occupied(refused, 6, 723)
+  })
+}
+
+test "a ruling that was waiting for a transfer applies to the buyer's licence" {
+  (ruling, holder) = each(
+    (`{"expires_on":"2045-01-01"}`, "bolt"),
+    (`{"holder":"acme"}`, "acme"),
+    (`{"holder":"bolt"}`, "bolt"),
+    (`{"holder":"cora"}`, "cora"),
+  )
+  with_market(given => {
+    (sold, ruled) = given.during_transfer(() => given.admin.patch(path_of(given.q), ruling))
+    expect state_of(sold) == ("bolt", "active", 2)
+    expect state_of(ruled) == (holder, "active", 3) and given.is_unchanged(ruled)
+  })
+}
+
+test "an amendment that races a transfer is sold with the licence, or gets 404" {
+  with_market(given => {
+    replies = simulate(only: [], () => tasks.map_index(3, i => match i {
+      0 => transfer(given.admin, given.q, "bolt")
+      1 => amend(given.acme, given.q, [span(723, 733, [6])])
+      else => file(given.cora, [span(723, 728, [6])])
+    }))
+
+    held = given.bolt.get(path_of(given.q))
+    expect held.body == replies[0].body and is_occupied(replies[2], 6, 723)
+    outcome = (replies[1].status(), held.int_at("blocks.0.high_hz"), held.int_at("revision"))
+    expect outcome == (200, 733, 3) or outcome == (404, 728, 2)
+  })
+}
+
+test "a seller can't file over a licence while it's sold, and keep that too" {
+  with_market(given => {
+    replies = simulate(only: [], () => tasks.map_index(2, i => if i == 0 {
+      transfer(given.admin, given.q, "bolt")
+    } else {
+      file(given.acme, [span(723, 728, [6])])
+    }))
+
+    expect replies.count(reply => reply.status() < 300) == 1
+    expect replies.count(reply => is_occupied(reply, 6, 723)) == 1
+    expect given.admin.get("/blocks?clashing=true").int_at("total") == 0
+  })
+}
+
+test "a restoring isn't refused for a licence that its holder is buying" {
+  with_market(given => {
+    sold = surrender(given.acme, given.q)
+    own = surrender(given.bolt, file(given.bolt, [span(723, 728, [6])]))
+    statuses = simulate(only: [], () => tasks.map_index(2, i => {
+      ruling = `{"holder":"bolt","status":"active"}`
+      given.admin.patch(path_of(if i == 0 { sold } else { own }), ruling).status()
+    }))
+
+    expect statuses == [200, 200]
+  })
+}

@@ -5,6 +5,8 @@ import os
 import socket
 import subprocess
 import time
+from concurrent.futures import ThreadPoolExecutor
+from threading import Barrier
 
 PORTS = [int(os.environ["PORT"]), int(os.environ["PORT"]) + 1]
 PASSWORD = "a password for this test"
@@ -54,6 +56,18 @@ def expect(wanted, *request, **options):
     status, reply = send(*request, **options)
     assert status == wanted, (request[1], request[2][:80], status, reply)
     return reply
+
+
+def race(*requests):
+    """Sends two requests at once, one to each copy, and returns their replies in the same order."""
+    together = Barrier(2)
+
+    def run(copy):
+        together.wait()
+        return send(*requests[copy], copy=copy)
+
+    with ThreadPoolExecutor(2) as pool:
+        return list(pool.map(run, range(2)))
 
 
 def log_in(name):

@@ -1,10 +1,8 @@
 #!/usr/bin/env python3
 # Rivals race for the same free spectrum on two copies of the built server.
-from concurrent.futures import ThreadPoolExecutor
 from itertools import count
-from threading import Barrier
 
-from harness import MHZ, PORTS, add_operator, block, expect, file, send, set_plan, start, stop_all
+from harness import MHZ, PORTS, add_operator, block, expect, file, race, set_plan, start, stop_all
 
 
 def filing(key, cell):
@@ -22,24 +20,13 @@ def restoring(key, cell):
     return admin, "PATCH", f"/licences/{number}", {"status": "active"}
 
 
-def race(requests):
-    together = Barrier(2)
-
-    def run(copy):
-        together.wait()
-        return send(*requests[copy], copy=copy)
-
-    with ThreadPoolExecutor(2) as pool:
-        return sorted(pool.map(run, range(2)), key=lambda reply: reply[0])
-
-
 try:
     for port in PORTS:
         start(port)
     admin = set_plan()
     acme, bolt = add_operator(admin, "acme"), add_operator(admin, "bolt")
     for cell, way in zip(count(100), [filing, amendment, restoring] * 50):
-        won, lost = race([way(acme, cell), filing(bolt, cell)])
+        won, lost = sorted(race(way(acme, cell), filing(bolt, cell)), key=lambda reply: reply[0])
         assert won[0] in (200, 201) and lost[0] == 409, (way.__name__, won, lost)
         assert lost[1]["code"] == "occupied" and lost[1]["taken"] == {"cell": cell, "hz": 803 * MHZ}
     assert expect(200, admin, "GET", f"/blocks?status=active&high_hz={808 * MHZ}")["total"] == 150

@@ -43,6 +43,11 @@ def largest(holder, rival):
     between[-1]["cells"] = [5099]
     assert file(rival, between, wanted=409)["taken"] == {"cell": 5099, "hz": 4003 * MHZ}
 
+    # That largest licence is sold to the rival, and back.
+    for revision, code in [(3, "bolt"), (4, "acme")]:
+        sold = expect(200, admin, "PATCH", f"/licences/{licence['number']}", {"holder": code})
+        assert sold == {**amended, "holder": code, "revision": revision}
+
     free = expect(200, rival, "GET", f"/free?low_hz=0&high_hz={3_000_000 * MHZ}&paired=true&{wanted}")
     assert [span["high_hz"] // MHZ for span in free["items"]] == [2948, 3003, 2_999_943]
 

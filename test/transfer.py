@@ -1,0 +1,53 @@
+#!/usr/bin/env python3
+# Transfers race the seller's changes and other rulings, on two copies of the built server.
+from harness import MHZ, PORTS, add_operator, block, expect, file, race, set_plan, start, stop_all
+
+
+def transfer(path, buyer):
+    return admin, "PATCH", path, {"holder": buyer}
+
+
+def filed_in(key, cell):
+    return "/licences/" + file(key, [block(803, [cell])])["number"]
+
+
+def against_amendment(cell):
+    path = filed_in(acme, cell)
+    wider = {"revision": 1, "blocks": [{**block(803, [cell]), "high_hz": 813 * MHZ}]}
+    sold, amended = race(transfer(path, "bolt"), (acme, "PUT", f"{path}/blocks", wider))
+    held = expect(200, bolt, "GET", path)
+    assert sold == (200, held), sold
+    outcome = amended[0], held["blocks"][0]["high_hz"] // MHZ, held["revision"]
+    assert outcome in [(200, 813, 3), (404, 808, 2)], outcome
+
+
+def against_filing(cell):
+    path = filed_in(acme, cell)
+    filing = {"expires_on": "2040-01-01", "blocks": [block(803, [cell])]}
+    sold, filed = race(transfer(path, "bolt"), (acme, "POST", "/licences", filing))
+    assert (sold[0], filed[0]) in [(200, 409), (409, 201)], (sold, filed)
+
+
+def against_transfer(cell):
+    path = filed_in(acme, cell)
+    replies = race(transfer(path, "bolt"), transfer(path, "cora"))
+    assert [(status, reply.get("holder")) for status, reply in replies] == [(200, "bolt"), (200, "cora")]
+    first, last = sorted((reply for _, reply in replies), key=lambda reply: reply["revision"])
+    assert (first["revision"], last["revision"]) == (2, 3) and expect(200, admin, "GET", path) == last
+
+
+def against_swap(cell):
+    replies = race(transfer(filed_in(acme, cell), "bolt"), transfer(filed_in(bolt, cell + 1), "acme"))
+    assert [status for status, _ in replies] == [200, 200], replies
+
+
+try:
+    for port in PORTS:
+        start(port)
+    admin = set_plan()
+    acme, bolt, _ = [add_operator(admin, code) for code in ["acme", "bolt", "cora"]]
+    for i, play in enumerate([against_amendment, against_filing, against_transfer, against_swap] * 50):
+        play(2 * i)
+    assert expect(200, admin, "GET", "/blocks?clashing=true")["total"] == 0
+finally:
+    stop_all()
