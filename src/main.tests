@@ -19,7 +19,8 @@ type Action =
   | amend(by: Party, which: Small, draft: Draft, is_stale: Bool)
   | move(which: Small, shape: Shape)  // An amendment that's keeps the plan.
   | surrender(by: Party, which: Small)
-  | rule(by: Party, which: Small, status: Small?, year: Small?)
+  | rule(by: Party, which: Small, status: Small?, year: Small?, holder: Party?)
+  | transfer(which: Small)  // To the other operator.
   | crash
 
 type Actions = List<Action> where it.size <= 16
@@ -159,7 +160,7 @@ fn take_action(people: Register, edit register: List<Held>, action: Action) {
       held.revision += 1
       expect licence_in(reply) == held
     }
-    :rule(party, which, status, year) => {
+    :rule(party, which, status, year, holder) => {
       held = register[which % count]
       var ruled = Held { ..held, revision: held.revision + 1 }, body = json.object()
       if status is some(at) {
@@ -172,12 +173,23 @@ fn take_action(people: Register, edit register: List<Held>, action: Action) {
         body = body.put("expires_on", ruled.expires_on)
       }
 
+      if holder is some(named) {
+        ruled.holder = named.name
+        body = body.put("holder", ruled.holder)
+      }
+
       reply = client_of(people, party).patch("/licences/{held.number}", body.finish())
       if party is not :staff {
         expect reply.status() == 403
+      } else if holder is some(:staff) {
+        expect reply.status() == 400 and reply.text_at("field") == "holder"
       } else if is_saved(reply, 200, register, ruled) {
         register[which % count] = ruled
       }
+    }
+    :transfer(which) => {
+      buyer = if register[which % count].holder == "acme" { Party.bolt } else { :acme }
+      take_action(people, edit register, :rule(:staff, which, none, none, buyer))
     }
     :crash => {
       kill()
@@ -204,7 +216,11 @@ test "the server agrees with a plain list of licences" (
       register.push(Held { ..newly_filed(holder, draft, i), number: reply.text_at("number") })
     }
 
-    for action in actions { take_action(people, edit register, action) }
+    for action in actions {
+      shared_before = model.shared_by_acme_and_bolt(register)
+      take_action(people, edit register, action)
+      expect shared_before.has_all(model.shared_by_acme_and_bolt(register))
+    }
 
     // A refused action has left its licence alone, and no action has touched another.
     for held in register {

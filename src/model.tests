@@ -40,11 +40,17 @@ fn places_in_use(licences: [Held]) -> Set<(Int, Int)> {
   Set.of(places(licences.filter(held => held.status == "active").flat_map(held => held.blocks)))
 }
 
-// Returns the lowest cell, and its lowest hertz, that `changed` would add and a rival holds.
+// Returns the lowest cell, and its lowest hertz, that `changed` would add and a rival holds. A
+// buyer held none of the licence before, and the seller keeps none of it.
 pub fn first_clash(register: [Held], changed: Held) -> (Int, Int)? {
-  before = places_in_use(register.filter(held => held.number == changed.number))
-  rivals = places_in_use(register.filter(held => held.holder != changed.holder))
+  before = places_in_use(register.filter(held => held.number == changed.number and held.holder == changed.holder))
+  rivals = places_in_use(register.filter(held => held.number != changed.number and held.holder != changed.holder))
   places_in_use([changed]).difference(before).intersection(rivals).keys().sorted().first()
+}
+
+pub fn shared_by_acme_and_bolt(register: [Held]) -> Set<(Int, Int)> {
+  places_in_use(register.filter(held => held.holder == "acme"))
+    .intersection(places_in_use(register.filter(held => held.holder == "bolt")))
 }
 
 fn clashes(register: [Held], held: Held, block: Sent) -> Bool {
