@@ -43,8 +43,12 @@ fn places_in_use(licences: [Held]) -> Set<(Int, Int)> {
 // Returns the lowest cell, and its lowest hertz, that `changed` would add and a rival holds. A
 // buyer held none of the licence before, and the seller keeps none of it.
 pub fn first_clash(register: [Held], changed: Held) -> (Int, Int)? {
-  before = places_in_use(register.filter(held => held.number == changed.number and held.holder == changed.holder))
-  rivals = places_in_use(register.filter(held => held.number != changed.number and held.holder != changed.holder))
+  before = places_in_use(
+    register.filter(held => held.number == changed.number and held.holder == changed.holder)
+  )
+  rivals = places_in_use(
+    register.filter(held => held.number != changed.number and held.holder != changed.holder)
+  )
   places_in_use([changed]).difference(before).intersection(rivals).keys().sorted().first()
 }
 

@@ -26,12 +26,16 @@ pub fn check_quota(edit tx: Tx, operator: owned.Tenant) {
 
 // Changes one of the operator's own licences, or files one.
 pub fn update_as_holder(edit tx: Tx, operator: Operator, number: Str, change: Change) {
-  update(edit tx, :holder(operator), number, change)
+  update(edit tx, :holder(operator), number, (held, current) => {
+    keep_holder_rules(edit held, current, change)
+  })
 }
 
 // Changes any operator's licence. If `buyer` is another operator's code, it then becomes theirs.
 pub fn update_as_staff(edit tx: Tx, staff: Staff<Text>, number: Str, buyer: Str?, change: Change) {
-  update(edit tx, :staff(staff, buyer), number, change)
+  update(edit tx, :staff(staff, buyer), number, (held, current) => {
+    keep_staff_rules(edit held, current, change)
+  })
 }
 
 type Changer = holder(Operator) | staff(staff: Staff<Text>, buyer: Str?)
@@ -39,21 +43,17 @@ type Changer = holder(Operator) | staff(staff: Staff<Text>, buyer: Str?)
 fn update(edit tx: Tx, changer: Changer, number: Str, change: Change) {
   claim if succeeds { clashes.refuse_new returned _ }
 
-  match changer {
-    :holder(operator) => {
-      key = access.holding_key(operator, number)
-      save(edit tx, key, (held, current) => keep_holder_rules(edit held, current, change))
-    }
-    :staff(staff, buyer) => {
-      key = access.holding_key_for_staff(staff, edit tx, number)
-      if buyer is some(code) {
-        to = access.buyers_key_for_staff(staff, edit tx, number, code)
-        if to.holder.id != key.holder.id { return transfer(edit tx, key, to, change) }
-      }
-
-      save(edit tx, key, (held, current) => keep_staff_rules(edit held, current, change))
-    }
+  key = match changer {
+    :holder(operator) => access.holding_key(operator, number)
+    :staff(staff, _) => access.holding_key_for_staff(staff, edit tx, number)
   }
+
+  if changer is :staff(staff, some(code)) {
+    to = access.buyers_key_for_staff(staff, edit tx, number, code)
+    if to.holder.id != key.holder.id { return transfer(edit tx, key, to, change) }
+  }
+
+  save(edit tx, key, change)
 }
 
 fn keep_holder_rules(edit held: Holding, current: StoredPlan, change: Change) {
@@ -98,9 +98,22 @@ fn save(edit tx: Tx, key: HoldingKey, change: Change) {
 // What the seller and the buyer hold under one number.
 data Sale { seller: Holding = Holding {}, buyer: Holding = Holding {} }
 
+fn Sale.hand_over(edit self) {
+  // The buyer gets all of the licence, and its blocks keep their ids.
+  claim identical(@buyer, old @seller)
+
+  // It never has two holders.
+  claim @seller.licence is none and @seller.blocks.size == 0
+
+  @buyer = replace(edit @seller, Holding {})
+}
+
 // Like `save`, but the holding is saved under another key. The seller's is locked too, so a
 // change of theirs that was waiting for it then finds nothing.
 fn transfer(edit tx: Tx, from: HoldingKey, to: HoldingKey, change: Change) {
+  claim if succeeds { check_quota(_, to.holder) returned _ }
+  claim if succeeds { Sale.hand_over returned _ }
+
   // The buyer's own changes take this lock as they're admitted.
   tx.lock(to.holder)
   check_quota(edit tx, to.holder)
@@ -113,16 +126,14 @@ fn transfer(edit tx: Tx, from: HoldingKey, to: HoldingKey, change: Change) {
       groups.add(from.group, edit sale.seller, tables, held => held.is_valid(current.plan))
       groups.add(to.group, edit sale.buyer, tables, held => held.is_valid(current.plan))
     },
-    sale => hand_over(edit sale, current, change),
+    sale => {
+      keep_rules(edit sale.seller, current, change)
+      sale.hand_over()
+    },
   )
 
   // All of it is new to the buyer, and the seller is now one of its rivals.
   clashes.refuse_new(edit tx, to, Map(), after.buyer.in_use())
-}
-
-fn hand_over(edit sale: Sale, current: StoredPlan, change: Change) {
-  keep_rules(edit sale.seller, current, (held, _) => keep_staff_rules(edit held, current, change))
-  sale.buyer = replace(edit sale.seller, Holding {})
 }
 
 fn tables(edit held: Holding, edit group: db_group.Tables) {
