@@ -60,9 +60,12 @@ try:
     admin = set_plan()
     acme, _, cora = [add_operator(admin, code) for code in ["acme", "bolt", "cora"]]
     fill()
-    for draw in [neighbors, scattered]:
+    # Each filing has channels of its own, or neither could be sold without the other.
+    for draw, first in [(neighbors, CHANNELS), (scattered, CHANNELS + 10)]:
         name = draw.__name__
-        timed(f"filing, {name}", 1, 201, acme, *filing(range(CHANNELS, CHANNELS + 10), draw))
+        filed = timed(f"filing, {name}", 1, 201, acme, *filing(range(first, first + 10), draw))
+        for code in ["cora", "acme"]:
+            timed(f"transfer, {name}", 1, 200, admin, "PATCH", f"/licences/{filed['number']}", {"holder": code})
         timed(f"refusal, {name}", 1, 409, cora, *filing(rng.sample(range(CHANNELS), 10), draw))
         cells = "&".join(f"cell={cell}" for cell in draw())
         path = f"/free?low_hz={600 * MHZ}&high_hz={3703 * MHZ}&{cells}"
