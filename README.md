@@ -2,8 +2,9 @@
 
 An HTTP register of who holds which radio spectrum, kept in Postgres. Operators file licences, and
 search by frequency and map cell. They see their own holdings in full, and a rival's only as occupied
-spans and cells. Staff see everything. A filing that breaks the band plan, or takes spectrum that a
-rival holds, is refused. NOTES.md has the open questions and the finer rules.
+spans and cells. Staff see everything, and transfer licences between operators. A filing that breaks
+the band plan, or takes spectrum that a rival holds, is refused. NOTES.md has the open questions and
+the finer rules.
 
 ## Running it
 Build it with `stet build`, and set `DATABASE_URL` to a database on Postgres 14 or later. It creates
@@ -49,19 +50,26 @@ searches:
 | `GET /licences/:number` | Its holder, staff | Shows a licence |
 | `PUT /licences/:number/blocks` | Its holder | Replaces its `blocks`, given the `revision` that was last read |
 | `POST /licences/:number/surrender` | Its holder | Gives it up |
-| `PATCH /licences/:number` | Staff | Sets `expires_on`, or `status` to `active`, `surrendered`, `revoked` or `expired` |
+| `PATCH /licences/:number` | Staff | Sets any of `expires_on`, `holder` and `status`, which is `active`, `surrendered`, `revoked` or `expired` |
 | `GET /blocks` | Operators, staff | Searches the register |
 | `GET /free` | Operators, staff | Finds free spans |
 
 A filing that breaks the plan gets 422, with a `code` such as `off_raster` or `wrong_duplex_gap`. A
 filing that the same person or key sends again within a day, with the same `Idempotency-Key` header,
-is saved once. The repeat gets the first reply, or 409 `already_done` if that was over 1 MiB.
+is saved once. The repeat gets the first reply, or 409 `already_done` if that was over 1 MiB or the
+licence now has another holder.
+
+A ruling whose `holder` is another operator's code transfers the licence to that buyer, with its
+number and all of its blocks, even if it has ended. It gets 400 if no operator has that code, and 409
+`too_many_licences` if the buyer has no room. A ruling that's refused changes nothing.
 
 Two blocks clash if they share some width and a cell, and belong to active licences of different
-operators. A filing, an amendment or a ruling that restores a licence gets 409 `occupied` if it would
-make a clash, and has no other fault. The reply's `taken` has the lowest `cell` that's refused, and
-the lowest `hz` that's refused there. Clashes from an older version stay. Those licences can be
-renewed and ended, and an amendment is refused only for what it adds.
+operators. A filing, an amendment or a ruling that restores or transfers a licence gets 409 `occupied`
+if it would make a clash, and has no other fault. So a licence can't be sold while it overlaps another
+that the seller keeps in use. The reply's `taken` has the lowest `cell` that's refused, and the lowest
+`hz` that's refused there. Clashes from an older version stay. Those licences can be renewed and
+ended, and an amendment is refused only for what it adds. One can be transferred only if it then has
+no clash.
 
 Each copy of the server runs four of an operator's requests at once, and at most three for its keys
 or for any one person. The rest wait their turn, and get 429 `busy` if that takes over 25 s.
@@ -99,10 +107,11 @@ Frequencies are whole hertz, up to 3,000 GHz. An operator may have 1,000 keys an
 licence 100 blocks and a block 10,000 cells, in a request of up to 2 MB. A search may name 1,000
 cells.
 
-With 300,000 blocks of 100 cells, on four cores, filing ten more takes up to 0.6 s, and so does `GET
-/free` for 100 cells. `clashing=true` reads every block that's near those which the other parameters
-find. If that's the whole register, each page takes 10 to 15 s, so search a band at a time if the
-register is much larger, or the server is busy.
+With 300,000 blocks of 100 cells, on four cores, filing or transferring ten takes up to 0.6 s, and so
+does `GET /free` for 100 cells. `clashing=true` reads every block that's near those which the other
+parameters find. If that's the whole register, each page takes 10 to 15 s and over 256 MB of
+Postgres's temporary files, so search a band at a time if the register is much larger, or the server
+is busy.
 
 ## How sure it is
 ### Proved
@@ -118,6 +127,8 @@ Filing and changing a licence:
   cells. Each cell is there once, in order.
 - A surrender is accepted exactly when the licence is active, and changes only its status and
   revision. A staff ruling changes only the fields that it names, and the revision.
+- A transfer leaves the buyer with the licence as the ruling left it, and with all of its blocks. It
+  leaves the seller nothing under that number. Finding the seller and the buyer is only tested.
 - For every route, including any that's added later:
   - No change takes a licence that keeps the plan's rules to one that doesn't. None deletes a
     licence, or pairs or unpairs it, and each raises its revision by one.
@@ -164,9 +175,12 @@ Searching:
 - Finding, sorting, counting and paging agree with a plain list of licences. That's tried for each
   sort key in both directions, a block at a time, and for generated searches with up to 1,000 cells.
 - Refusals for clashes, `clashing=true` and `GET /free` agree with that list too, over generated
-  histories that begin with old clashes.
+  histories that begin with old clashes, and include transfers.
 - Of rivals who race to file, amend or restore the same spectrum, exactly one gets it, on one copy of
   the server or two. Searches, renewals and surrenders don't wait for them.
+- A transfer that races the seller's changes, a filing or another ruling leaves one holder, frees no
+  spectrum and makes no clash. The seller's change is saved first, or gets 404.
+- A buyer can't pass 100,000 licences, even in a race with its own filing.
 - Blocks that cover wide areas don't slow a search for other cells.
 - Which blocks a search finds, their order, `total` and `next` tell an operator nothing of a rival's
   holder, licence numbers or expiry, and nor do `GET /free` or `taken`. The tests change those, and
@@ -179,7 +193,8 @@ Searching:
 - A search that has a body, an unknown or empty parameter, or its dates in the wrong order, is
   refused.
 - One operator's slow requests don't hold up anyone else's, apart from a brief wait while its
-  filing, amendment or restoring is committed.
+  filing, amendment or restoring is committed. A transfer waits for the buyer's changes, and for the
+  seller's to that licence.
 - The times for 300,000 blocks, by slow/register.py, which is run by hand.
 - Reading requests, writing replies, and loading, locking and saving a licence, even with retries,
   restarts and racing scripts.
