@@ -126,13 +126,16 @@ Filing and changing a licence:
 - After either, the licence holds just the blocks that were sent, with the same links, edges and
   cells. Each cell is there once, in order.
 - A surrender is accepted exactly when the licence is active, and changes only its status and
-  revision. A staff ruling changes only the fields that it names, and the revision.
-- A transfer leaves the buyer with the licence as the ruling left it, and with all of its blocks. It
-  leaves the seller nothing under that number. Finding the seller and the buyer is only tested.
-- For every route, including any that's added later:
+  revision.
+- A staff ruling sets the status and the expiry that it names, and keeps either that it leaves out.
+- Handing a licence over gives the buyer all of it, with all of its blocks, and leaves the seller
+  nothing under that number. Who ends up holding it is only tested: that a ruling with a new `holder`
+  hands it to that operator, and that nothing else changes the holder.
+- Whatever change a route asks for, even a route that's added later:
   - No change takes a licence that keeps the plan's rules to one that doesn't. None deletes a
     licence, or pairs or unpairs it, and each raises its revision by one.
-  - An operator can't change an expiry once it's filed, or change a licence that has ended.
+  - An operator can't change an expiry once it's filed, or change a licence that has ended. It can
+    still file the same spectrum as a new licence, with any expiry, even after a revocation.
   - A staff account can't file a licence, or change its blocks. Staff can still add an account for
     an operator, and log in to that.
 
@@ -145,8 +148,9 @@ Clashes:
 - Given a licence's blocks before and after a change, and some rivals' blocks, the check for clashes
   refuses exactly when the licence would share a frequency in a cell with one of those, and didn't
   hold it before. It names the lowest such cell, and the lowest such frequency there.
-- Every change to a licence that succeeds has been through the function that looks for clashes. That
-  this gives the check the right blocks, finds every rival's, and is safe in a race is only tested.
+- Every change that succeeds has called the code that looks for clashes. What that code does is only
+  tested: finding the rivals' blocks, running the check and refusing the change, even in a race. So
+  it isn't proved that the register never gains a clash.
 
 Free spans, given the spans that are in use in the cells:
 - Each span that's offered is inside the range, on the raster, wide enough and unused. For a pair,
@@ -157,9 +161,9 @@ Free spans, given the spans that are in use in the cells:
 
 Searching:
 - A search's filter passes a block exactly when they share a span of nonzero width, and it meets
-  each condition on status, expiry, holder and number. A block that lacks one of those last three,
-  as a rival's does, meets no condition on it. Cells and `clashing` aren't in the filter, so matching
-  them is only tested, and so is that the SQL applies the filter.
+  each condition on status, expiry, holder and number. A block whose expiry, holder or number is
+  hidden meets no condition on it. Hiding a rival's from the filter is only tested. So are matching
+  cells and `clashing`, and that the SQL applies the filter.
 - Whatever rows the database returns, an operator is shown a block's link, holder, number, status
   and expiry only if the row names that operator as its holder. This covers what each item shows. It
   doesn't cover which items are found, their order, `total` or `next`, which the SQL decides.
