@@ -49,3 +49,56 @@ Each of these was seen, and follows from a rule or a gap in README.md or NOTES.m
 - Filing, amending and transferring licences of nearly 2 MB, and a page of 100 blocks of 10,000 cells.
 - The register of 300,000 blocks. An operator's `clashing=true` took 8 s, and the slowest search, for
   1,000 cells, 11 s. While three operators ran twelve slow searches, a fourth's took under 0.3 s.
+
+## 2027-01-07, a second review, at 8ad0e1b
+This looked where the first didn't: at accounts, the plan, paging, ended licences, database faults and
+the routes that don't wait for a turn. One more bug was found. The first review's is still open.
+
+### Bug: one operator can stall everyone, by repeating a logout or a key's revocation
+- **Input.** Start one copy of the server on an empty register, with the plan in README.md. One of
+  acme's sessions sends three filings at once. Each has 100 blocks, on the 100 channels from 703 MHz
+  up, in cells 0 to 3,999. After 0.3 s the same session sends `POST /logout` 20 times at once. After
+  another 0.2 s, cora sends `GET /blocks?cell=99999` and files one small block, and the admin logs in.
+- **Right answer.** Cora and the admin are served at once, by rule 9 in NOTES.md: "A rival's slow
+  requests can't take all of the database's connections from mine." README.md says too that they
+  "don't hold up anyone else's". With a single logout or revocation, each took 0.05 s at most.
+- **What it did.** All three waited 2.3 s, until acme's last filing was saved. Postgres showed 13
+  connections waiting for locks. It's the same if a key files, and a person sends `DELETE /keys/:id`
+  for it 20 times. Eleven repeats were enough for a short stall, and ten weren't.
+- **It can be kept up.** Acme logged in and did that again and again for 30 s, while cora sent
+  `GET /free` in a loop. Cora was stalled for 28 s of the 30, and got 474 replies. With one logout in
+  each round it got 9,457, and never waited over 0.05 s.
+
+No request of cora's failed, and no data was lost.
+
+### For the owner to decide
+Each of these was seen, and follows from a rule or a gap in NOTES.md.
+1. **An admin can never be shut out.** Someone who had the admin's password changed it. Restarting
+   with a new `ADMIN_PASSWORD` didn't reset it. Restarting with a new `ADMIN_NAME` added a second
+   admin, who got 403 `outranked` for disabling the first. The first then transferred a licence, with
+   200. An admin who leaves would keep their access in the same way.
+2. **One operator's ended licences slow its rivals for good.** Acme filed and surrendered the same
+   licence 3,500 times, in 11 minutes, using 3.5% of its quota. It had the 100 channels from 703 MHz,
+   in every 32nd cell from 0 to 992. Nothing was then in use, but bolt's `GET /free` for that band in
+   cells 0 to 999 took 27 s, and 29 s after a vacuum, of the 30 s that a request has. It had taken
+   0.01 s. Filing that band in cell 0 took 9 s, against 0.02 s. Staff can't delete those licences.
+3. **A block that's amended between two pages can be missed, though it was in use throughout.** Bolt
+   read the first of two blocks on one channel, with `limit=1`, and acme added a cell to the other. In
+   13 of 40 rounds the next page was empty, with a `total` that was still 2.
+4. **Staff can outlast being disabled.** One added a second staff account, and was then disabled. The
+   second logged in and revoked a licence. `GET /accounts` doesn't say who added an account.
+
+### What was tried, and held
+- About 4,500 filings, amendments, rulings, searches and looks for free spans, against a separate
+  model. They used four odd plans, with steps of 1 Hz to 125 GHz and origins at 0 and 3,000 GHz, cells
+  around 2^53 and 2^63, sorts of up to eight keys, and pages of two.
+- 1,500 races between two rivals for a pair, on two copies of the server, with every database
+  connection cut about three times a second. After retries each had one winner, saved once.
+- 100 races between two plans. The plan that stayed was always one that had got 200.
+- An `Idempotency-Key` sent twelve times at once, by a rival, with another body, for another licence,
+  and for keys and accounts.
+- Account names that differ in case or accents, odd passwords and labels, `ADMIN_NAME` naming an
+  operator's person, and 40 guesses at the admin's password.
+- Numbers with points and exponents, odd dates, and cursors that were cut short or from another route.
+- Eight operators sending 24 filings of nearly 2 MB at once, and then as many amendments. All were
+  saved, the last after 18 s. Sixty unread pages of 20 MB held nobody up, but took the server to 1.3 GB.
