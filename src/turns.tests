@@ -1,3 +1,4 @@
+import json
 import sql
 import tasks
 import server/scenarios { Reply, TestClient, wait }
@@ -146,5 +147,74 @@ test "requests that are waiting when their key is revoked are told to sign in" {
 
     expect replies.count(reply => reply.status() == 200) == 3
     expect replies.count(reply => reply.status() == 401) == 17
+  })
+}
+
+// ## Ending access
+
+type Ending = log_out | new_password | revoke_key | revoke_as_staff
+
+fn Ending.send(self, person: TestClient, staff: TestClient, key_id: Str) -> Reply {
+  match self {
+    :log_out => person.post("/logout", "")
+    :new_password => change_password(person, password_of(person.name))
+    :revoke_key => person.delete("/keys/{key_id}")
+    :revoke_as_staff => staff.delete("/operators/acme/keys/{key_id}")
+  }
+}
+
+fn change_password(person: TestClient, current: Str) -> Reply {
+  body = json.object().put("password", current).put("new_password", "a better password")
+  person.put("/password", body.finish())
+}
+
+// Like `during_flood`, once each of `filers` has a filing stuck in its transaction.
+fn during_filings_and_flood(
+  filers: [TestClient],
+  flood: concurrent fn(Int) -> Reply,
+  meanwhile: concurrent fn(),
+) -> List<Reply> {
+  (filings, replies) = tasks.all(
+    () => {
+      wait(20ms)
+      tasks.map_index(filers.size, i => scenes.file(filers[i], [span(713, 718)]))
+    },
+    () => during_flood("lock table licence in share mode", flood, meanwhile),
+  )
+
+  expect filings.all(reply => reply.status() == 201)
+  replies
+}
+
+fn expect_others_are_served(given: scenes.Keyed) {
+  expect given.bob.get("/blocks").status() == 200
+  expect scenes.try_login("admin", password_of("admin")).status() == 200
+}
+
+test "ending a busy caller's access 20 times at once holds up nobody else" {
+  ending = each(Ending.all)
+  scenes.with_keys(given => {
+    is_key = ending is :revoke_key | :revoke_as_staff
+    busy = if is_key { scenes.script_with(given.a1) } else { copy given.ann }
+    replies = during_filings_and_flood(
+      [busy, busy, busy],
+      _ => ending.send(given.ann, given.admin, given.a1.text_at("id")),
+      () => {
+        expect_others_are_served(given)
+
+        // Nor does it delay ending any other access, even for the same sender.
+        expect ending.send(
+          if is_key { given.ann } else { given.amy },
+          given.admin,
+          given.a2.text_at("id"),
+        ).status() < 300
+      },
+    )
+
+    expect replies.any(reply => reply.status() < 300)
+    expect replies.all(
+      reply => reply.status() < 300 or reply.status() == if is_key { 404 } else { 401 }
+    )
+    expect busy.get("/blocks").status() == 401
   })
 }
