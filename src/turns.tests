@@ -6,17 +6,18 @@ import ./scenes { hold, password_of, span, with_register }
 
 with scenarios
 
-// Calls `flood` 20 times at once while `lock` keeps its requests waiting, and returns their
+// Calls `flood` `count` times at once while `lock` keeps its requests waiting, and returns their
 // replies. `meanwhile` mustn't have to wait for them.
 fn during_flood(
   lock: Sql,
   flood: concurrent fn(Int) -> Reply,
   meanwhile: concurrent fn(),
+  count: Size = 20,
 ) -> List<Reply> {
   tasks.all(
     () => {
       wait(100ms)
-      tasks.map_index(20, flood)
+      tasks.map_index(count, flood)
     },
     () => hold(lock, 2s),
     () => {
@@ -173,13 +174,14 @@ fn during_filings_and_flood(
   filers: [TestClient],
   flood: concurrent fn(Int) -> Reply,
   meanwhile: concurrent fn(),
+  count: Size = 20,
 ) -> List<Reply> {
   (filings, replies) = tasks.all(
     () => {
       wait(20ms)
       tasks.map_index(filers.size, i => scenes.file(filers[i], [span(713, 718)]))
     },
-    () => during_flood("lock table licence in share mode", flood, meanwhile),
+    () => during_flood("lock table licence in share mode", flood, meanwhile, count),
   )
 
   expect filings.all(reply => reply.status() == 201)
@@ -216,5 +218,81 @@ test "ending a busy caller's access 20 times at once holds up nobody else" {
       reply => reply.status() < 300 or reply.status() == if is_key { 404 } else { 401 }
     )
     expect busy.get("/blocks").status() == 401
+  })
+}
+
+// Each request that an operator's person can send and that saves something.
+type Write = end(Ending) | revoke_unknown_key | log_in | add_key | file | amend | surrender
+
+type Writes = List<Write> where 1 <= it.size <= 4
+type Crowd = Int where 1 <= it <= 6
+
+// Four of Acme's callers are busy, and its people send the writes in turn, again and again.
+fn check_flood_of(writes: [Write], crowd: Crowd) {
+  scenes.with_keys(given => {
+    people = List.filled_by(crowd, i => {
+      expect scenes.add_account(given.admin, "person-{i}", "acme").status() == 201
+      scenes.signed_in("person-{i}")
+    })
+
+    replies = during_filings_and_flood(
+      people.first_items(3) + [scenes.script_with(given.a1)],
+      i => {
+        wait(2ms * i)
+        person = people[i % crowd]
+        match writes[i / crowd % writes.size] {
+          :end(ending) => ending.send(person, given.admin, given.a1.text_at("id"))
+          :revoke_unknown_key => person.delete("/keys/{i.hex(16)}")
+          :log_in => scenes.try_login(person.name, password_of(person.name))
+          :add_key => scenes.add_key(person, password_of(person.name))
+          :file => scenes.file(person, [span(713, 718)])
+          :amend => scenes.amend(person, given.licence, [span(713, 718)])
+          :surrender => scenes.surrender(person, given.licence)
+        }
+      },
+      () => {
+        expect_others_are_served(given)
+        expect given.bob.delete("/keys/{given.b1.text_at("id")}").status() == 204
+        expect given.admin.delete("/operators/acme/keys/{given.a2.text_at("id")}").status() == 204
+      },
+      count: 100,
+    )
+
+    expect replies.all(reply => reply.status() < 500)
+  })
+}
+
+test "whatever writes an operator's people repeat, others are served" (
+  writes: Writes,
+  crowd: Crowd,
+) {
+  set_time_limit(10m)
+  check_flood_of(writes, crowd)
+}
+
+// No two of the revocations are alike, but each waits behind its sender's logout.
+test "others are served while people who are logging out revoke many keys" {
+  check_flood_of([:end(:log_out), :revoke_unknown_key, :end(:revoke_as_staff)], each(1, 3))
+}
+
+test "a thief's slow bodies don't delay the owner's ending of access" {
+  scenes.with_keys(given => {
+    thief = scenes.signed_in("acme")
+    (slow, path) = (thief.with_slow_body(10s), "/keys/{given.a1.text_at("id")}")
+    _ = tasks.all(
+      () => tasks.map_index(21, i => match i % 3 {
+        0 => slow.post("/logout", `{"padding":true}`)
+        1 => slow.call("DELETE", path, `{"padding":true}`)
+        else => change_password(slow, "a wrong password")
+      }),
+      () => {
+        wait(500ms)
+        began = Clock.monotonic()
+        expect given.ann.delete(path).status() == 204
+        expect scenes.signed_in("acme").post("/logout", "").status() == 204
+        expect change_password(given.ann, password_of("acme")).status() == 200
+        expect Clock.monotonic() - began < 1s
+      },
+    )
   })
 }
