@@ -19,7 +19,8 @@
 7. Only staff change a licence's expiry or holder, or bring it back once it has ended.
 8. I or staff can revoke a key however busy its script is. Only the requests that have begun can
    finish.
-9. A rival's slow requests can't take all of the database's connections from mine.
+9. Nothing that a rival sends, however often, takes all of the database's connections from me, and
+   I can still end a busy session or key.
 10. Once staff have disabled someone, no key that the person made can begin a request, however busy
     it is. That includes a key that they were making at that moment.
 11. Nobody but staff and my own people can list or revoke my keys, and no list shows a key's secret.
@@ -76,6 +77,7 @@
 - A key keeps working if its maker changes their password.
 - Disabling someone leaves their colleagues' keys and the operator's licences alone. If it's cut
   short, their keys may have stopped but still be listed, as not `active`, until it's sent again.
-- Logging out, changing a password and revoking a key don't wait for a turn.
+- Logging out or changing a password waits for the changes that any of that person's sessions have
+  begun.
 - Only an admin who was made from `ADMIN_NAME` can disable staff.
 - There's no password reset. Staff disable the account, and add another.

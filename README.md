@@ -73,6 +73,10 @@ no clash.
 
 Each copy of the server runs four of an operator's requests at once, and at most three for its keys
 or for any one person. The rest wait their turn, and get 429 `busy` if that takes over 25 s.
+Logging out, changing a password and revoking a key have turns of their own: six at once for an
+operator, or for all of the staff, and five for one person. A repeat for the same person or key waits
+until the first is done. So an operator holds at most 10 of the 16 connections to the database. If you
+set `SQL_POOL`, don't make it smaller.
 
 A search replies with `items`, a `total` for all pages, and `next` if there's another page. A rival's
 block is there only while its licence is active, and has just `low_hz`, `high_hz` and `cells`. Each
@@ -199,6 +203,8 @@ Searching:
 - One operator's slow requests don't hold up anyone else's, apart from a brief wait while its
   filing, amendment or restoring is committed. A transfer waits for the buyer's changes, and for the
   seller's to that licence.
+- Nor do its logouts, password changes and revocations, however often they're sent. That's tried for
+  generated mixes of writes. Repeats don't delay ending another person's or key's access.
 - The times for 300,000 blocks, by slow/register.py, which is run by hand.
 - Reading requests, writing replies, and loading, locking and saving a licence, even with retries,
   restarts and racing scripts.

@@ -5,6 +5,7 @@ import server/http { Anyone, NoLimit, Request, Response, SignedIn }
 import server/members
 import server/verbs { Verbs }
 import ./database { accounts }
+import ./turns
 
 pub fn add_routes(edit router: http.Router<Text>) {
   router.write("POST /logout", log_out)
@@ -22,19 +23,27 @@ fn log_in(_: Anyone<NoLimit>, request: Request) -> Response {
 }
 
 fn log_out(caller: SignedIn<Text>, request: Request) -> Response {
-  members.log_out(request, caller, accounts)
+  turns.to_end_access(caller.id, "session of {caller.id}", () => {
+    members.log_out(request, caller, accounts)
+  })
 }
 
 data PasswordChange is Json { password: Password, new_password: Password }
 
 // All of the caller's sessions end, and the reply has a new token.
 fn change_password(caller: SignedIn<Text>, request: Request, change: PasswordChange) -> Response {
-  members.new_password(
-    request,
-    caller,
-    change.password,
-    change.new_password,
-    accounts,
-    (_, member) => member.to_response(),
+  // A guesser is made to wait, and mustn't keep the owner's turn meanwhile.
+  members.confirm_caller(request, caller, change.password, accounts)
+  turns.to_end_access(
+    caller.id,
+    "password of {caller.id}",
+    () => members.new_password(
+      request,
+      caller,
+      change.password,
+      change.new_password,
+      accounts,
+      (_, member) => member.to_response(),
+    ),
   )
 }

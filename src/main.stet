@@ -21,7 +21,7 @@ import ./plan_routes
 import ./register
 import ./search_routes
 import ./staff_routes
-import ./turns { TakingTurns }
+import ./turns { TakingTurns, max_body }
 
 // Only these send writes of their own to the database. Licences and blocks are left to the first,
 // where their rules are proved.
@@ -53,7 +53,7 @@ fn add_routes(edit router: http.Router<Text>) {
 fn main() {
   host = settings.host("HOST") else "127.0.0.1"
   port = settings.port("PORT") else 8080
-  http_config = http.Config { max_body: 65_536, staff_role: access.staff_rank }
+  http_config = http.Config { max_body, staff_role: access.staff_rank }
 
   // Check the settings first, since a migration can't be undone.
   http_config.validate(host)

@@ -184,7 +184,8 @@ fn during_filings_and_flood(
     () => during_flood("lock table licence in share mode", flood, meanwhile, count),
   )
 
-  expect filings.all(reply => reply.status() == 201)
+  // A key's filing is refused if the key goes while it waits for its operator.
+  expect filings.all(reply => reply.status() == 201 or reply.text_at("code") == "key_ended")
   replies
 }
 

@@ -92,6 +92,10 @@ def block(low_mhz, cells, link="unpaired"):
     return {"link": link, "low_hz": low_mhz * MHZ, "high_hz": (low_mhz + 5) * MHZ, "cells": list(cells)}
 
 
+def band(cells, low_mhz=703):
+    return [block(low_mhz + 5 * channel, cells) for channel in range(100)]
+
+
 def pair(low_mhz, cell=1):
     return [block(low_mhz, [cell], "uplink"), block(low_mhz + 55, [cell], "downlink")]
 
