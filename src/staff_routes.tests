@@ -1,4 +1,5 @@
-import server/scenarios
+import sql
+import server/scenarios { Reply, TestClient }
 import ./scenes { signed_in, with_server }
 
 with scenarios
@@ -57,5 +58,61 @@ test "the list of accounts says who is disabled, on every page" {
     shown = scenes.all_pages(given.admin, "/accounts?limit=1")
       .map(page => "{page.text_at("items.0.name")} {page.json_at("items.0.is_disabled")}")
     expect shown == ["acme true", "admin false", "amy false", "bolt false"]
+  })
+}
+
+// ## Replacing an admin
+
+fn restart_with_admin(name: Str) {
+  scenarios.start(["ADMIN_NAME={name}", "ADMIN_PASSWORD={scenes.password_of(name)}"])
+}
+
+fn path_to_disable(staff: TestClient, name: Str) -> Text {
+  listed = staff.get("/accounts")
+  for i, id in scenes.ids_in(listed) {
+    if listed.text_at("items.{i}.name") == name { return "/accounts/{id}/disable" }
+  }
+
+  panic("no account has that name")
+}
+
+fn disable(staff: TestClient, name: Str) -> Reply { staff.post(path_to_disable(staff, name), "") }
+
+fn is_forbidden(reply: Reply, code: Str) -> Bool {
+  reply.status() == 403 and reply.text_at("code") == code
+}
+
+fn is_shut_out(client: TestClient) -> Bool {
+  client.get("/accounts").status() == 401
+    and is_forbidden(scenes.try_login(client.name, scenes.password_of(client.name)), "shut_out")
+}
+
+test "a new admin can shut the last one out, and not the other way around" {
+  with_server(() => {
+    admin = signed_in("admin")
+    restart_with_admin("second")
+    second = signed_in("second")
+    expect is_forbidden(disable(admin, "second"), "outranked")
+    expect disable(second, "admin").status() == 204 and is_shut_out(admin)
+
+    restart_with_admin("admin")
+    expect is_shut_out(admin)
+
+    restart_with_admin("third")
+    expect is_forbidden(disable(second, "third"), "outranked")
+    expect disable(signed_in("third"), "second").status() == 204 and is_shut_out(second)
+  })
+}
+
+test "a new admin can disable those that an older version added" {
+  old_admins: [Sql] = [
+    """
+      insert into st_member (id, name, login_name, stamp, role)
+      values ('ann', 'ann', 'ann', '', 2), ('amy', 'amy', 'amy', '', 2)
+      """,
+  ]
+  scenes.with_rows(old_admins, () => {
+    admin = signed_in("admin")
+    for name in ["ann", "amy"] { expect disable(admin, name).status() == 204 }
   })
 }
