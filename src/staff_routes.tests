@@ -1,4 +1,5 @@
 import sql
+import tasks
 import server/scenarios { Reply, TestClient }
 import ./scenes { signed_in, with_server }
 
@@ -114,5 +115,65 @@ test "a new admin can disable those that an older version added" {
   scenes.with_rows(old_admins, () => {
     admin = signed_in("admin")
     for name in ["ann", "amy"] { expect disable(admin, name).status() == 204 }
+  })
+}
+
+type Colleague = admin | second | third | fourth
+type Step = restart(Colleague) | add_staff(Colleague) | disable(by: Colleague, whom: Colleague)
+type Steps = List<Step> where it.size <= 8
+
+test "after any history, admins outrank those before them, and a new one can shut everyone out" (
+  steps: Steps,
+) {
+  set_time_limit(10m)
+  with_server(() => {
+    var clients = Map.of_pairs([(Colleague.admin, signed_in("admin"))])
+    var admins: List<Colleague> = [:admin], disabled = Set<Colleague>()
+    for step in steps {
+      match step {
+        :restart(who) => {
+          restart_with_admin(who.name)
+          if clients.has(who) { continue }
+          clients[who] = signed_in(who.name)
+          admins.push(who)
+        }
+        :add_staff(who) => if not clients.has(who) {
+          expect scenes.add_account(clients[admins[admins.size - 1]], who.name, none).status()
+            == 201
+          clients[who] = signed_in(who.name)
+        }
+        :disable(who, whom) => if clients.has(who) and clients.has(whom) and not disabled.has(who) {
+          reply = disable(clients[who], whom.name)
+          if admins.find(who) is some(at) and not admins[at..].has(whom) {
+            expect reply.status() == 204
+            disabled.add(whom)
+          } else {
+            expect is_forbidden(reply, "outranked")
+          }
+        }
+      }
+    }
+
+    for who, client in clients { expect is_shut_out(client) == disabled.has(who) }
+    restart_with_admin("last")
+    for _, client in clients {
+      expect disable(signed_in("last"), client.name).status() == 204 and is_shut_out(client)
+    }
+  })
+}
+
+// The loser of a deadlock is run again, but against an admin who keeps trying it can lose every
+// time.
+test "an admin can't fend off being disabled by trying to disable the new one" {
+  with_server(() => {
+    admin = signed_in("admin")
+    restart_with_admin("second")
+    second = signed_in("second")
+    paths = [path_to_disable(second, "admin"), path_to_disable(admin, "second")]
+    since = scenarios.checkpoint()
+    replies =
+      simulate(only: [], () => tasks.map_index(2, i => [second, admin][i].post(paths[i], "")))
+    expect replies[0].status() == 204 and not since.was_logged("deadlock")
+    expect is_shut_out(admin) and not is_shut_out(second)
   })
 }
