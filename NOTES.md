@@ -5,6 +5,9 @@
   refusal. It gets 409 `occupied` if the licence would be active, and overlaps an active one that
   isn't the buyer's. That may be another of the seller's, or a third operator's in an old clash. So
   two of a seller's licences that overlap can't both be sold while both are active.
+- **Should the later of two admins from an older version outrank the earlier?** Taken as no, since
+  restarting with a name that has been used changes nothing. Neither can disable the other, and a new
+  admin can disable both.
 
 ## Rules that must always hold
 1. Every block in the register starts and ends a whole number of steps from the plan's origin.
@@ -33,6 +36,7 @@
     free, even for an instant.
 16. Once my purchase is saved, the seller can't change the licence, even by a request that was
     already under way.
+17. Whoever runs the server can shut any admin out.
 
 ## Other rules
 - Staff are trusted not to act as an operator. Any of them can add an account for one, choose its
@@ -79,5 +83,6 @@
   short, their keys may have stopped but still be listed, as not `active`, until it's sent again.
 - Logging out or changing a password waits for the changes that any of that person's sessions have
   begun.
-- Only an admin who was made from `ADMIN_NAME` can disable staff.
+- Only an admin who was made from `ADMIN_NAME` can disable staff. Two admins who are added at the same
+  moment, by different copies of the server, may be unable to disable each other.
 - There's no password reset. Staff disable the account, and add another.

@@ -34,6 +34,16 @@ searches:
     api $key '/blocks?low_hz=710000000&high_hz=760000000&cell=18&sort=-low_hz'
     api $key '/free?low_hz=700000000&high_hz=735000000&cell=18&paired=true'
 
+### Replacing an admin
+1. Restart the server with a new `ADMIN_PASSWORD`, and an `ADMIN_NAME` that no account has had. A name
+   that has been used changes nothing, not even its password.
+2. Log in as the new admin, and find the old one's `id` in `GET /accounts`.
+3. Send `POST /accounts/:id/disable`. Accounts that the old admin added keep working, so disable any
+   that you don't trust too.
+
+An admin can disable every earlier admin. They get 403 `outranked` for a later one, as other staff do
+for any admin.
+
 ## Routes
 | Route | Who | What it does |
 |-|-|-|
@@ -197,6 +207,7 @@ Searching:
   even while they're busy.
 - Disabling someone revokes every key that they made, and no other. That's tried for generated
   histories of people and keys, in races, and on a database from an older version.
+- A new admin can disable every earlier one, after generated histories of restarts and disablings.
 - Only staff and an operator's own people can list or revoke its keys, and it can have 1,000.
 - A search that has a body, an unknown or empty parameter, or its dates in the wrong order, is
   refused.

@@ -23,9 +23,18 @@ import ./span { Span }
 
 // ## Callers
 
-// Staff can only manage accounts of a lower rank, so the admin can disable other staff.
+// Staff can only manage accounts of a lower rank, so an admin can disable other staff.
 pub const staff_rank = 1
-pub const admin_rank = 2
+
+// A new admin outranks every account that there is, so that earlier admins can be disabled too.
+pub fn next_admin_rank() -> Int {
+  var highest = staff_rank, after = ""
+  loop {
+    page = members_sql.list(after, limit: 1_000)
+    for member in page.items { highest = max(highest, member.role) }
+    after = page.next else return highest + 1
+  }
+}
 
 // A key works only on routes that are under these options. The `_` lets sessions use them too.
 pub const accepts_keys: http.Options = http.Options { caller_kinds: ["_", "key"] }

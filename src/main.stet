@@ -48,8 +48,8 @@ fn add_routes(edit router: http.Router<Text>) {
   router.health("/healthz", () => true)
 }
 
-// HOSTS lists the names that the server answers to, and DATABASE_URL names the database. The
-// first staff account comes from ADMIN_NAME and ADMIN_PASSWORD.
+// HOSTS lists the names that the server answers to, and DATABASE_URL names the database. Each
+// admin comes from ADMIN_NAME and ADMIN_PASSWORD.
 fn main() {
   host = settings.host("HOST") else "127.0.0.1"
   port = settings.port("PORT") else 8080
@@ -62,7 +62,8 @@ fn main() {
     db.open_from_settings(db.all_read_committed(), plain: db.plain_of<database.Migrations>)
   opened.migrate<database.Migrations>()
   with Db = opened {
-    members.add_admin_from_env("ADMIN_NAME", "ADMIN_PASSWORD", database.accounts, access.admin_rank)
+    rank = access.next_admin_rank()
+    members.add_admin_from_env("ADMIN_NAME", "ADMIN_PASSWORD", database.accounts, rank)
   }
 
   with slots.Slots = slots.SlotTable.new() {
