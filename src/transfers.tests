@@ -173,6 +173,37 @@ test "a repeat doesn't transfer again, or show the seller what it has sold" {
   })
 }
 
+// ## The revision that staff read
+
+fn is_stale(reply: Reply) -> Bool {
+  reply.status() == 409 and reply.text_at("code") == "stale_revision"
+}
+
+test "a seller can't swap what it's selling, once staff have read it" {
+  with_market(given => {
+    offered = file(given.acme, [span(703, 723, [1, 2, 3])])
+    swapped = amend(given.acme, offered, [span(803, 808, [9])])
+    path = path_of(offered)
+    for ruling in [
+      `{"holder":"bolt","revision":1}`,
+      `{"status":"revoked","revision":1}`,
+      `{"expires_on":"2050-01-01","revision":3}`,
+    ] {
+      expect is_stale(given.admin.patch(path, ruling))
+    }
+
+    for revision in ["null", `"2"`, "2.5", "true", "[2]"] {
+      refused = given.admin.patch(path, "\{\"holder\":\"bolt\",\"revision\":{revision}}")
+      expect (revision, refused.status(), refused.text_at("field")) == (revision, 400, "revision")
+    }
+
+    expect state_of(swapped) == ("acme", "active", 2) and given.is_unchanged(swapped)
+    current = `{"holder":"bolt","revision":2}`
+    expect state_of(given.admin.patch(path, current)) == ("bolt", "active", 3)
+    expect is_stale(given.admin.patch(path, current))
+  })
+}
+
 // ## The buyer's quota
 
 // Gives Bolt the surrendered licences B1, B2 and so on, in cell 900.
