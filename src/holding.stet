@@ -115,13 +115,22 @@ pub fn Holding.surrender(edit self) {
   licence.revision += 1
 }
 
-// What staff may set. A field that's left out stays as it is.
-pub data Ruling { status: Status? = none, expires_on: Expiry? = none, holder: Code? = none }
+// What staff may set. A field that's left out stays as it is. `revision` is the one that they read,
+// so that a licence can't be amended under them.
+pub data Ruling {
+  status: Status? = none,
+  expires_on: Expiry? = none,
+  holder: Code? = none,
+  revision: Int? = none,
+}
+
 pub Ruling is Json { null_is_none = false }
 
 // The holder is part of the key that a holding is saved under, so it isn't changed here.
 pub fn Holding.apply(edit self, ruling: Ruling) {
-  claim succeeds == (old @licence is not none)
+  claim succeeds
+    == ((old @licence) is some(before)
+      and (ruling.revision is none or ruling.revision == before.revision))
   claim if succeeds and (old @licence) is some(before) {
     @licence == Licence {
       ..before,
@@ -132,6 +141,7 @@ pub fn Holding.apply(edit self, ruling: Ruling) {
   }
 
   claim identical(@blocks, old @blocks)
+  claim if fails { identical(self, old self) }
 
   edit licence = @licence else fail error.not_found()
   if ruling.status is some(status) { licence.status = status }

@@ -14,12 +14,15 @@ type Layout = single | beside(Shape) | pair | downlink_first
 type Flaw = sound | low_edge | high_edge | moved_downlink | wider_downlink
 data Draft { shape: Shape, layout: Layout, flaw: Flaw }
 
+// How far a ruling's revision is behind the licence's.
+type Age = Int where -1 <= it <= 1
+
 type Action =
   | file(is_acme: Bool, draft: Draft, year: Small)
   | amend(by: Party, which: Small, draft: Draft, is_stale: Bool)
   | move(which: Small, shape: Shape)  // An amendment that's keeps the plan.
   | surrender(by: Party, which: Small)
-  | rule(by: Party, which: Small, status: Small?, year: Small?, holder: Party?)
+  | rule(by: Party, which: Small, status: Small?, year: Small?, holder: Party?, age: Age?)
   | transfer(which: Small)  // To the other operator.
   | crash
 
@@ -160,7 +163,7 @@ fn take_action(people: Register, edit register: List<Held>, action: Action) {
       held.revision += 1
       expect licence_in(reply) == held
     }
-    :rule(party, which, status, year, holder) => {
+    :rule(party, which, status, year, holder, age) => {
       held = register[which % count]
       var ruled = Held { ..held, revision: held.revision + 1 }, body = json.object()
       if status is some(at) {
@@ -178,18 +181,22 @@ fn take_action(people: Register, edit register: List<Held>, action: Action) {
         body = body.put("holder", ruled.holder)
       }
 
+      if age is some(behind) { body = body.put("revision", held.revision - behind) }
+
       reply = client_of(people, party).patch("/licences/{held.number}", body.finish())
       if party is not :staff {
         expect reply.status() == 403
       } else if holder is some(:staff) {
         expect reply.status() == 400 and reply.text_at("field") == "holder"
+      } else if age is some(behind) and behind != 0 {
+        expect reply.status() == 409 and reply.text_at("code") == "stale_revision"
       } else if is_saved(reply, 200, register, ruled) {
         register[which % count] = ruled
       }
     }
     :transfer(which) => {
       buyer = if register[which % count].holder == "acme" { Party.bolt } else { :acme }
-      take_action(people, edit register, :rule(:staff, which, none, none, buyer))
+      take_action(people, edit register, :rule(:staff, which, none, none, buyer, none))
     }
     :crash => {
       kill()

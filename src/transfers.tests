@@ -232,6 +232,7 @@ test "a transferred licence counts toward the buyer's quota, and not the seller'
   with_market(given => {
     give_bolt(100_000)
     expect is_over_quota(transfer(given.admin, given.q, "bolt")) and given.is_unchanged(given.q)
+    expect is_stale(given.admin.patch(path_of(given.q), `{"holder":"bolt","revision":2}`))
 
     // A clash is only reported if there's no other fault, and the present holder needs no room.
     expect file(given.acme, [span(703, 708, [5])]).status() == 201
@@ -390,6 +391,33 @@ test "an amendment that races a transfer is sold with the licence, or gets 404" 
     expect held.body == replies[0].body and is_occupied(replies[2], 6, 723)
     outcome = (replies[1].status(), held.int_at("blocks.0.high_hz"), held.int_at("revision"))
     expect outcome == (200, 733, 3) or outcome == (404, 728, 2)
+  })
+}
+
+test "a ruling is stale if an amendment is saved while it waits" {
+  terms = each(`"holder":"bolt"`, `"status":"revoked"`)
+  with_market(given => {
+    (amended, ruled, _) = tasks.all(
+      () => {
+        wait(100ms)
+        amend(given.acme, given.q, [span(803, 808, [9])])
+      },
+      () => {
+        wait(500ms)
+        given.admin.patch(path_of(given.q), "\{{terms},\"revision\":1}")
+      },
+      () => scenes.hold("lock table licence_grant in share mode", 2s),
+    )
+
+    expect is_stale(ruled) and given.is_unchanged(amended)
+  })
+}
+
+test "a ruling is stale if a transfer is saved while it waits" {
+  with_market(given => {
+    ruling = `{"holder":"cora","revision":1}`
+    (sold, ruled) = given.during_transfer(() => given.admin.patch(path_of(given.q), ruling))
+    expect is_stale(ruled) and given.is_unchanged(sold)
   })
 }
 

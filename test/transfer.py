@@ -21,6 +21,19 @@ def against_amendment(cell):
     assert outcome in [(200, 813, 3), (404, 808, 2)], outcome
 
 
+def against_narrowing(cell):
+    offered = file(acme, [{**block(803, [cell]), "high_hz": 813 * MHZ}])
+    path = f"/licences/{offered['number']}"
+    sold, amended = race(
+        (admin, "PATCH", path, {"holder": "bolt", "revision": 1}),
+        (acme, "PUT", f"{path}/blocks", {"revision": 1, "blocks": [block(803, [cell])]}),
+    )
+    held = expect(200, admin, "GET", path)
+    outcome = sold[0], sold[1].get("code"), amended[0], held["holder"], held["blocks"][0]["high_hz"] // MHZ
+    assert outcome in [(200, None, 404, "bolt", 813), (409, "stale_revision", 200, "acme", 808)], outcome
+    assert held["revision"] == 2
+
+
 def against_filing(cell):
     path = filed_in(acme, cell)
     filing = {"expires_on": "2040-01-01", "blocks": [block(803, [cell])]}
@@ -46,7 +59,7 @@ try:
         start(port)
     admin = set_plan()
     acme, bolt, _ = [add_operator(admin, code) for code in ["acme", "bolt", "cora"]]
-    for i, play in enumerate([against_amendment, against_filing, against_transfer, against_swap] * 50):
+    for i, play in enumerate([against_amendment, against_narrowing, against_filing, against_transfer, against_swap] * 50):
         play(2 * i)
     assert expect(200, admin, "GET", "/blocks?clashing=true")["total"] == 0
 finally:
