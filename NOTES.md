@@ -1,10 +1,6 @@
 # Notes
 
 ## Open questions about the spec
-- **May a transfer make a clash?** Taken as no, because of rule 13, though the ticket names no such
-  refusal. It gets 409 `occupied` if the licence would be active, and overlaps an active one that
-  isn't the buyer's. That may be another of the seller's, or a third operator's in an old clash. So
-  two of a seller's licences that overlap can't both be sold while both are active.
 - **Should the later of two admins from an older version outrank the earlier?** Taken as no, since
   restarting with a name that has been used changes nothing. Neither can disable the other, and a new
   admin can disable both.
@@ -37,12 +33,18 @@
 16. Once my purchase is saved, the seller can't change the licence, even by a request that was
     already under way.
 17. Whoever runs the server can shut any admin out.
+18. A ruling that gives a revision is applied to the licence as it was at that revision, or not at
+    all.
 
 ## Other rules
 - Staff are trusted not to act as an operator. Any of them can add an account for one, choose its
   password and log in to it. They can add staff too, and an account keeps working after whoever
   added it is disabled.
 - A transfer needs only staff's word. Neither the seller nor the buyer confirms it.
+- A transfer may not make a clash, with the seller or with a third operator. So two of a seller's
+  licences that overlap can't both be sold while both are active.
+- A stale ruling gets `stale_revision` even if the buyer has no room. A `holder` that's no operator's
+  code gets its 400 first.
 - The only limit on an operator's storage is the number of its licences, and ended ones count.
 - There's one plan for the whole register. The first filing fixes it for good, even if that licence
   is later ended.

@@ -60,7 +60,7 @@ for any admin.
 | `GET /licences/:number` | Its holder, staff | Shows a licence |
 | `PUT /licences/:number/blocks` | Its holder | Replaces its `blocks`, given the `revision` that was last read |
 | `POST /licences/:number/surrender` | Its holder | Gives it up |
-| `PATCH /licences/:number` | Staff | Sets any of `expires_on`, `holder` and `status`, which is `active`, `surrendered`, `revoked` or `expired` |
+| `PATCH /licences/:number` | Staff | Sets any of `expires_on`, `holder` and `status`, which is `active`, `surrendered`, `revoked` or `expired`. It may give a `revision` |
 | `GET /blocks` | Operators, staff | Searches the register |
 | `GET /free` | Operators, staff | Finds free spans |
 
@@ -72,6 +72,9 @@ licence now has another holder.
 A ruling whose `holder` is another operator's code transfers the licence to that buyer, with its
 number and all of its blocks, even if it has ended. It gets 400 if no operator has that code, and 409
 `too_many_licences` if the buyer has no room. A ruling that's refused changes nothing.
+
+Any ruling may give the `revision` that staff read, and gets 409 `stale_revision` if the licence is at
+another. Give it in a transfer, or the seller could amend the licence just before it's sold.
 
 Two blocks clash if they share some width and a cell, and belong to active licences of different
 operators. A filing, an amendment or a ruling that restores or transfers a licence gets 409 `occupied`
@@ -141,7 +144,8 @@ Filing and changing a licence:
   cells. Each cell is there once, in order.
 - A surrender is accepted exactly when the licence is active, and changes only its status and
   revision.
-- A staff ruling sets the status and the expiry that it names, and keeps either that it leaves out.
+- A staff ruling is accepted exactly when it gives the current revision, or none. It sets the status
+  and the expiry that it names, and keeps either that it leaves out.
 - Handing a licence over gives the buyer all of it, with all of its blocks, and leaves the seller
   nothing under that number. Who ends up holding it is only tested: that a ruling with a new `holder`
   hands it to that operator, and that nothing else changes the holder.
@@ -198,6 +202,7 @@ Searching:
   the server or two. Searches, renewals and surrenders don't wait for them.
 - A transfer that races the seller's changes, a filing or another ruling leaves one holder, frees no
   spectrum and makes no clash. The seller's change is saved first, or gets 404.
+- A ruling that gives a revision is refused if an amendment or a transfer is saved while it waits.
 - A buyer can't pass 100,000 licences, even in a race with its own filing.
 - Blocks that cover wide areas don't slow a search for other cells.
 - Which blocks a search finds, their order, `total` and `next` tell an operator nothing of a rival's

@@ -83,12 +83,7 @@ pub fn Holding.amend(edit self, band_plan: Plan, revision: Int, blocks: Map<Text
 
   edit licence = @licence else fail error.not_found()
   licence.check_active()
-  if revision != licence.revision {
-    fail error.conflict(
-      "The licence is now at revision {licence.revision}.",
-      code: "stale_revision",
-    )
-  }
+  licence.check_revision(revision)
 
   amended = reuse_ids(@blocks, blocks)
   check_blocks(band_plan, amended)
@@ -144,6 +139,7 @@ pub fn Holding.apply(edit self, ruling: Ruling) {
   claim if fails { identical(self, old self) }
 
   edit licence = @licence else fail error.not_found()
+  if ruling.revision is some(revision) { licence.check_revision(revision) }
   if ruling.status is some(status) { licence.status = status }
   if ruling.expires_on is some(expires_on) { licence.expires_on = expires_on }
   licence.revision += 1
@@ -152,6 +148,12 @@ pub fn Holding.apply(edit self, ruling: Ruling) {
 fn Licence.check_active(self) {
   if @status is not :active {
     fail error.conflict("The licence is {@status}.", code: "not_active")
+  }
+}
+
+fn Licence.check_revision(self, revision: Int) {
+  if revision != @revision {
+    fail error.conflict("The licence is now at revision {@revision}.", code: "stale_revision")
   }
 }
 

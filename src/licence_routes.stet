@@ -85,7 +85,7 @@ fn file(operator: Operator, edit tx: Tx, filing: Filing) -> Created<Shown> {
 
   claim if succeeds { Holding.file returned _ }
 
-  register.check_quota(edit tx, operator.tenant)
+  register.check_quota(edit tx, operator.tenant, unsaved: 1)
   number = "L-{random_id()}"
   blocks = with_new_ids(filing.blocks)
   register.update_as_holder(edit tx, operator, number, (held, current) => {

@@ -14,9 +14,10 @@ pub type Change = pure fn(edit Holding, StoredPlan) fails error.Error
 
 const max_licences_per_operator = 100_000
 
-// Fails unless the operator has room for one more licence. It has to be locked already.
-pub fn check_quota(edit tx: Tx, operator: owned.Tenant) {
-  if access.count_licences(edit tx, operator) >= max_licences_per_operator {
+// Fails unless the operator has room for its licences, and `unsaved` more. It has to be locked
+// already.
+pub fn check_quota(edit tx: Tx, operator: owned.Tenant, unsaved: Size) {
+  if access.count_licences(edit tx, operator) + unsaved > max_licences_per_operator {
     fail error.conflict(
       "An operator can have {max_licences_per_operator} licences.",
       code: "too_many_licences",
@@ -111,12 +112,11 @@ fn Sale.hand_over(edit self) {
 // Like `save`, but the holding is saved under another key. The seller's is locked too, so a
 // change of theirs that was waiting for it then finds nothing.
 fn transfer(edit tx: Tx, from: HoldingKey, to: HoldingKey, change: Change) {
-  claim if succeeds { check_quota(_, to.holder) returned _ }
+  claim if succeeds { check_quota(_, to.holder, _) returned _ }
   claim if succeeds { Sale.hand_over returned _ }
 
   // The buyer's own changes take this lock as they're admitted.
   tx.lock(to.holder)
-  check_quota(edit tx, to.holder)
 
   current = access.current_plan(edit tx)
   (_, after) = db_group.update_several(
@@ -131,6 +131,9 @@ fn transfer(edit tx: Tx, from: HoldingKey, to: HoldingKey, change: Change) {
       sale.hand_over()
     },
   )
+
+  // This comes after the change, so that a stale ruling is refused for that.
+  check_quota(edit tx, to.holder, unsaved: 0)
 
   // All of it is new to the buyer, and the seller is now one of its rivals.
   clashes.refuse_new(edit tx, to, Map(), after.buyer.in_use())
