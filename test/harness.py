@@ -58,6 +58,16 @@ def expect(wanted, *request, **options):
     return reply
 
 
+def least_seconds(call):
+    """Returns the least of three tries, since the machine may be busy."""
+    tries = []
+    for _ in range(3):
+        began = time.monotonic()
+        call()
+        tries.append(time.monotonic() - began)
+    return min(tries)
+
+
 def race(*requests):
     """Sends two requests at once, one to each copy, and returns their replies in the same order."""
     together = Barrier(2)

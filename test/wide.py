@@ -1,20 +1,16 @@
 #!/usr/bin/env python3
 # A search by cell takes no longer once the register gains wide blocks that have none of its cells,
 # whoever asks, for however many cells, and whatever else would let Postgres choose another plan.
-import time
 from concurrent.futures import ThreadPoolExecutor
 
-from harness import MHZ, PORTS, add_operator, block, expect, file, set_plan, start, stop_all
+from harness import MHZ, PORTS, add_operator, block, expect, file, least_seconds, set_plan, start, stop_all
 
 
 def seconds_for(token, query):
-    """Returns the least of three tries, since the machine may be busy."""
-    tries = []
-    for _ in range(3):
-        began = time.monotonic()
+    def search():
         assert expect(200, token, "GET", f"/blocks?{query}")["total"] == 2
-        tries.append(time.monotonic() - began)
-    return min(tries)
+
+    return least_seconds(search)
 
 
 def naming_cells(count):
