@@ -1,9 +1,11 @@
 #!/usr/bin/env python3
 # A rival's requests take no longer once Acme has ended many licences for the same spectrum.
-from harness import MHZ, PORTS, add_operator, band, block, expect, file, least_seconds, set_plan, sql, start, stop_all
+from functools import partial
 
-CELLS = "&".join(f"cell={cell}" for cell in range(1000))
-FREE = f"/free?low_hz={703 * MHZ}&high_hz={1203 * MHZ}&{CELLS}"
+from harness import MHZ, PORTS, add_operator, band, block, expect, file, least_seconds, naming_cells
+from harness import set_plan, sql, start, stop_all
+
+FREE = f"/free?low_hz={703 * MHZ}&high_hz={1203 * MHZ}&{naming_cells(1000)}"
 WHOLE_BAND = [{**block(703, [0]), "high_hz": 1203 * MHZ}]
 
 
@@ -31,15 +33,43 @@ def file_and_surrender():
     surrendered(bolt, file(bolt, WHOLE_BAND))
 
 
+def amend_and_restore():
+    path = f"/licences/{file(bolt, [block(703, [0])])['number']}"
+    expect(200, bolt, "PUT", f"{path}/blocks", {"revision": 1, "blocks": band([0, 500])})
+    for ruling in [{"status": "revoked"}, {"status": "active"}, {"holder": "cora"}, {"status": "expired"}]:
+        expect(200, admin, "PATCH", path, ruling)
+
+
+def searches():
+    for count in [0, 1, 32, 33, 1000]:
+        for rest in ["limit=1", "sort=-expires_on", "status=active", "status=revoked", "clashing=true"]:
+            yield f"{rest}, {count} cells", f"/blocks?{rest}&{naming_cells(count)}"
+        if count > 0:
+            yield f"paired, {count} cells", f"/free?low_hz=0&high_hz={2000 * MHZ}&paired=true&{naming_cells(count)}"
+
+
 try:
     start(PORTS[0])
     admin = set_plan()
-    acme, bolt = add_operator(admin, "acme"), add_operator(admin, "bolt")
-    calls = {"free": find_free, "filing": file_and_surrender}
+    acme, bolt, cora = [add_operator(admin, code) for code in ["acme", "bolt", "cora"]]
+    file(bolt, [block(698, [0]), block(1203, [999])])
+
+    # Above the band, spectrum is crowded.
+    for first in range(30):
+        file(cora, band([first, 1000], 1303))
+
+    calls = {"free": find_free, "filing": file_and_surrender, "rulings": amend_and_restore}
+    calls.update((name, partial(expect, 200, bolt, "GET", path)) for name, path in searches())
     before = {name: least_seconds(call) for name, call in calls.items()}
 
     ended = surrendered(acme, file(acme, band(range(0, 1000, 32))))
     copy_ended(ended, 999)
+
+    # These are wide, and came to Acme as they were ended.
+    wide = f"/licences/{file(cora, band(range(0, 1000, 8)))['number']}"
+    expect(200, admin, "PATCH", wide, {"holder": "acme", "status": "revoked"})
+    copy_ended(wide, 299)
+
     after = {name: least_seconds(call) for name, call in calls.items()}
     slowed = {name: round(seconds, 1) for name, seconds in after.items() if seconds > 5 * before[name] + 0.5}
     assert not slowed, slowed

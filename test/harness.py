@@ -98,6 +98,10 @@ def add_operator(admin, code):
     return expect(201, log_in(code), "POST", "/keys", {"label": "tests", "password": PASSWORD})["key"]
 
 
+def naming_cells(count):
+    return "&".join(f"cell={cell}" for cell in range(count))
+
+
 def block(low_mhz, cells, link="unpaired"):
     return {"link": link, "low_hz": low_mhz * MHZ, "high_hz": (low_mhz + 5) * MHZ, "cells": list(cells)}
 

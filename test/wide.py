@@ -3,7 +3,7 @@
 # whoever asks, for however many cells, and whatever else would let Postgres choose another plan.
 from concurrent.futures import ThreadPoolExecutor
 
-from harness import MHZ, PORTS, add_operator, block, expect, file, least_seconds, set_plan, start, stop_all
+from harness import MHZ, PORTS, add_operator, block, expect, file, least_seconds, naming_cells, set_plan, start, stop_all
 
 
 def seconds_for(token, query):
@@ -11,10 +11,6 @@ def seconds_for(token, query):
         assert expect(200, token, "GET", f"/blocks?{query}")["total"] == 2
 
     return least_seconds(search)
-
-
-def naming_cells(count):
-    return "&".join(f"cell={cell}" for cell in range(count))
 
 
 try:
