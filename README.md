@@ -9,8 +9,8 @@ the finer rules.
 ## Running it
 Build it with `stet build`, and set `DATABASE_URL` to a database on Postgres 14 or later. It creates
 its tables, their triggers and functions, and the first staff account. It listens on 127.0.0.1:8080
-unless you set `HOST` or `PORT`. A version from before `GET /free` still accepts clashes, so stop
-every copy of that when you upgrade.
+unless you set `HOST` or `PORT`. Stop every copy of an older version before you upgrade, and don't go
+back to one. The first start rebuilds indexes, which takes about 20 s for 300,000 blocks.
 
     ADMIN_NAME=admin ADMIN_PASSWORD='a long admin password' tmp/main
 
@@ -189,6 +189,7 @@ Searching:
 ### Checked
 - On every save, the plan's rules are checked again, and the licence is read back and compared.
 - The database refuses to edit the plan's row, or to delete it once a licence refers to it.
+- The database keeps each block's copy of its licence's status the same as the licence's.
 - The database stops an account's keys in the transaction that disables it.
 - The compiler allows only four functions to send writes of their own. One saves licences, and the
   others save the plan, operators and accounts.
@@ -204,7 +205,8 @@ Searching:
   spectrum and makes no clash. The seller's change is saved first, or gets 404.
 - A ruling that gives a revision is refused if an amendment or a transfer is saved while it waits.
 - A buyer can't pass 100,000 licences, even in a race with its own filing.
-- Blocks that cover wide areas don't slow a search for other cells.
+- Blocks that cover wide areas don't slow a search for other cells, and ended licences don't slow a
+  rival's requests.
 - Which blocks a search finds, their order, `total` and `next` tell an operator nothing of a rival's
   holder, licence numbers or expiry, and nor do `GET /free` or `taken`. The tests change those, and
   compare every page byte for byte. How long a request takes isn't covered.

@@ -27,7 +27,7 @@ def fill():
             held = str(sorted(cells[at : at + 100])).replace(" ", "")
             blocks.append([f"{rng.getrandbits(96):024x}", *licence[::-1], "unpaired", low_hz, low_hz + 5 * MHZ, held])
     rng.shuffle(blocks)
-    for table, rows in [("licence", licences), ("block", blocks)]:
+    for table, rows in [("licence", licences), ("block (id, holder, licence_id, link, low_hz, high_hz, cells)", blocks)]:
         lines = "".join("\t".join(map(str, row)) + "\n" for row in rows)
         sql(f"copy {table} from stdin;\n{lines}\\.\n")
 

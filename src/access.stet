@@ -295,7 +295,8 @@ fn key_in(holder: owned.Tenant, number: Str) -> HoldingKey {
 
 // ## What a search reads
 
-// A block with its licence's details, which are none if it's a rival's.
+// A block with its licence's details, which are none if it's a rival's. `active_cells` and
+// `ended_cells` are its cells as the two indexes have them.
 pub data Entry is Row {
   id: Text,
   low_hz: Hertz,
@@ -303,6 +304,8 @@ pub data Entry is Row {
   width_hz: Int,
   cells: json.AsText<Cells>,
   cell_numbers: List<Cell>,
+  active_cells: List<Cell>?,
+  ended_cells: List<Cell>?,
   first_cell: Cell,
   last_cell: Cell,
   status: Status,
@@ -316,6 +319,8 @@ pub data Entry is Row {
 pub fn entries(reader: Reader) -> sql.Rows<Entry> {
   in_full: sql.Rows<Entry> = """
     select block.id, low_hz, high_hz, high_hz - low_hz as width_hz, cells, cell_numbers,
+      case when block.status = 'active' then cell_numbers end as active_cells,
+      case when block.status <> 'active' then cell_numbers end as ended_cells,
       cell_numbers[1] as first_cell, cell_numbers[cardinality(cell_numbers)] as last_cell,
       held.status, link, held.holder, held.id as licence, held.expires_on
     from {blocks(reader)} join {licences(reader)} held on held.id = block.licence_id
@@ -325,6 +330,7 @@ pub fn entries(reader: Reader) -> sql.Rows<Entry> {
     select * from {in_full} own
     union all
     select id, low_hz, high_hz, high_hz - low_hz, cells, cell_numbers,
+      case when status = 'active' then cell_numbers end, null,
       cell_numbers[1], cell_numbers[cardinality(cell_numbers)], 'active', null, null, null, null
     from {rivals_occupancy(operator)} rival
     """
@@ -337,16 +343,12 @@ data Occupancy is Row {
   high_hz: Hertz,
   cells: json.AsText<Cells>,
   cell_numbers: List<Cell>,
+  status: Status,
 }
-
-data ActiveLicence is Row { id: Text }
 
 // This mustn't look at expiry, or the day that a block disappeared would give the date away.
 fn rivals_occupancy(operator: Operator) -> sql.Rows<Occupancy> {
-  active = Licences.whole().any_owner_read<ActiveLicence>("status = 'active'")
-  Blocks.whole().any_owner_read<Occupancy>(
-    "holder <> {operator.tenant.id} and licence_id in (select active.id from {active} active)"
-  )
+  Blocks.whole().any_owner_read<Occupancy>("holder <> {operator.tenant.id} and status = 'active'")
 }
 
 // ## Matching cells
@@ -364,12 +366,14 @@ const max_narrow_bytes = 256
 // For a narrow block, `&&` can use the index of cells, but where Postgres chooses not to, it
 // compares every pair of cells. So a long list is hashed instead. `is true` keeps Postgres from
 // turning that into a join.
-pub fn shares_a_cell(wanted: [Cell]) -> sql.Where<Entry> {
+pub fn shares_a_cell(reader: Reader, wanted: [Cell]) -> sql.Where<Entry> {
   tables.any_views_and_functions()
+  seen_by: Text = if reader.who is :operator(operator) { operator.tenant.id } else { "staff" }
   if wanted.size <= 32 {
     return """
-      (octet_length(cells) <= {max_narrow_bytes} and cell_numbers && {wanted}::bigint[])
-        or id = any(array(select wide_blocks_in({wanted}::bigint[], {max_narrow_bytes})))
+      (octet_length(cells) <= {max_narrow_bytes}
+          and (active_cells && {wanted}::bigint[] or ended_cells && {wanted}::bigint[]))
+        or id = any(array(select wide_blocks_in({wanted}::bigint[], {max_narrow_bytes}, {seen_by})))
       """
   }
 
@@ -378,7 +382,7 @@ pub fn shares_a_cell(wanted: [Cell]) -> sql.Where<Entry> {
       then exists (
         select 1 from (select unnest(entry.cell_numbers) as cell) held
         where (held.cell in (select unnest({wanted}::bigint[]))) is true)
-      else id in (select wide_blocks_in({wanted}::bigint[], {max_narrow_bytes}))
+      else id in (select wide_blocks_in({wanted}::bigint[], {max_narrow_bytes}, {seen_by}))
     end
     """
 }
@@ -403,6 +407,7 @@ data Placed is Row {
   high_hz: Hertz,
   cells: json.AsText<Cells>,
   cell_numbers: List<Cell>,
+  status: Status,
 }
 
 fn blocks_of(key: HoldingKey) -> sql.Rows<Placed> {
@@ -420,11 +425,11 @@ fn listed(edit tx: Tx, rows: sql.Rows<Placed>) -> List<Listed> {
     """)
 }
 
-// This has to be spelled as it is in the index block_by_extent.
+// It's null if the block has ended. This has to be spelled as it is in active_block_by_extent.
 const extent: Sql = """
-  box(
+  case when status = 'active' then box(
     point(cell_numbers[1], low_hz),
-    point(cell_numbers[cardinality(cell_numbers)] + 0.5, high_hz - 0.5))
+    point(cell_numbers[cardinality(cell_numbers)] + 0.5, high_hz - 0.5)) end
   """
 
 fn near(key: HoldingKey) -> sql.Rows<Placed> {
@@ -448,7 +453,7 @@ pub fn is_crowded(edit tx: Tx, key: HoldingKey) -> Bool {
 pub fn rivals_in(edit tx: Tx, key: HoldingKey, cell: Cell) -> List<Listed> {
   tables.any_views_and_functions()
   listed(edit tx, rivals_of(key).where("""
-    id = any(array(select wide_blocks_in(array[{cell}::bigint], 0)))
+    id = any(array(select wide_blocks_in(array[{cell}::bigint], 0, 'nobody')))
       and int8range(low_hz, high_hz)
         && (select range_agg(int8range(own.low_hz, own.high_hz)) from {blocks_of(key)} own)
     """))
@@ -481,7 +486,7 @@ pub fn edges(reader: Reader, edit tx: Tx, found: sql.Rows<Asked>) -> List<Edge> 
       select id, holder, true as is_end, bytes, high_hz as hz from asked
       union all
       select id, holder, false, octet_length(cells), low_hz from {entries(reader)} nearby
-      where status = 'active' and {extent} && (
+      where {extent} && (
         select box(point(min(asked.first_cell), min(asked.low_hz)), point(max(asked.last_cell), max(asked.high_hz)))
         from asked)
     ) edge order by hz, is_end desc
@@ -495,8 +500,6 @@ pub fn is_among(ids: [Text]) -> sql.Where<Entry> {
 
 pub data InUse is Row { id: Text, block: Block }
 
-data LicenceStatus is Row { id: Text, status: Status }
-
 // Reads these blocks, apart from any that have gone or whose licences aren't active. That's no more
 // than a search would show of them.
 pub fn in_use(edit tx: Tx, ids: [Text]) -> List<InUse> {
@@ -509,10 +512,8 @@ pub fn in_rivals_use(edit tx: Tx, key: HoldingKey, ids: [Text]) -> List<InUse> {
 }
 
 fn active_among(edit tx: Tx, wanted: sql.Rows<Placed>) -> List<InUse> {
-  statuses = Licences.whole().any_owner_read<LicenceStatus>("true")
   tx.all<InUse>("""
-    select id, 'unpaired' as link, low_hz, high_hz, cells from {wanted} placed
-    where (select status from {statuses} held where held.id = placed.licence_id) = 'active'
+    select id, 'unpaired' as link, low_hz, high_hz, cells from {wanted} placed where status = 'active'
     """)
 }
 

@@ -135,9 +135,9 @@ fn disguise_acme(salt: Str) -> List<Sql> {
       insert into licence (id, holder, plan_id, status, expires_on, revision)
       select 'L-' || left(md5({salt} || block.id), 24),
         case when md5(block.id || {salt}) < '8' then 'tenant:acme' else 'tenant:cora' end,
-        plan_id, status, date '2025-06-01' + 7 * get_byte(sha256(({salt} || block.id)::bytea), 0), 9
+        plan_id, licence.status, date '2025-06-01' + 7 * get_byte(sha256(({salt} || block.id)::bytea), 0), 9
       from block join licence on licence.id = block.licence_id
-      where block.holder = 'tenant:acme' and status = 'active'
+      where block.holder = 'tenant:acme' and licence.status = 'active'
       """,
     """
       update block set holder = licence.holder, licence_id = licence.id, link = 'unpaired'

@@ -113,6 +113,32 @@ test "clashes in a database from the old version stay, and are found" {
   })
 }
 
+const steps_before_blocks_had_a_status = 21
+
+test "licences that ended under an older version are free, found, and can be sold and restored" {
+  cells = json.encode(List.filled_by(each(2, 200), i => i))
+  old_rows: List<Sql> = [
+    "insert into band_plan values (1, 703, 5, 55)",
+    "insert into operator values ('tenant:acme', 'acme', 'Acme')",
+    "insert into licence values ('P', 'tenant:acme', 1, 'surrendered', '2040-01-01', 2)",
+    "insert into block values ('p', 'tenant:acme', 'P', 'unpaired', 703, 713, {cells})",
+  ]
+  scenes.with_old_rows(steps_before_blocks_had_a_status, old_rows, () => {
+    admin = scenes.signed_in("admin")
+    (bolt, cora) = (scenes.add_operator(admin, "bolt"), scenes.add_operator(admin, "cora"))
+    (free, search) = ("/free?low_hz=703&high_hz=713&cell=1", "/blocks?cell=1")
+    expect cora.get(free).int_at("total") == 1
+    expect [admin, bolt, cora].map(client => client.get(search).int_at("total")) == [1, 0, 0]
+
+    expect admin.patch("/licences/P", `{"holder":"bolt"}`).status() == 200
+    expect cora.get(free).int_at("total") == 1
+    expect [admin, bolt, cora].map(client => client.get(search).int_at("total")) == [1, 1, 0]
+
+    expect admin.patch("/licences/P", `{"status":"active"}`).status() == 200
+    expect cora.get(free).int_at("total") == 0 and taken(file(cora, [span(708, 718)])) == (1, 708)
+  })
+}
+
 test "other conditions choose among the blocks that clash, wherever the clash is" {
   with_rivals(given => {
     _ = scenes.file_unchecked(given.bolt, [span(708, 718, [5, 9])])

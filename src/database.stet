@@ -177,6 +177,86 @@ pub Migrations is db.Schema {
             deferrable initially deferred
         """,
     ).ignorable(),
+    // Each block has its licence's status, so that an index can leave out those that have ended.
+    // The foreign key keeps the two the same. Dropping the indexes first makes the update quicker.
+    db.step(
+      "give_blocks_a_status",
+      """
+        drop index block_by_cell, block_by_extent;
+        alter table block add column status text not null default 'active';
+        update block set status = licence.status
+          from licence where licence.id = licence_id and licence.status <> 'active';
+        alter table licence add unique (holder, id, status);
+        alter table block drop constraint block_holder_licence_id_fkey,
+          add foreign key (holder, licence_id, status) references licence (holder, id, status)
+            on update cascade;
+        create function take_status() returns trigger
+          language plpgsql set search_path from current as $$
+          begin
+            new.status := (select status from licence where id = new.licence_id);
+            return new;
+          end $$;
+        create trigger new_block_takes_status before insert on block
+          for each row execute function take_status()
+        """,
+    ),
+    // With `where status = 'active'`, Postgres could use any of these to list all of the active
+    // blocks, and then read their cells. This way a statement can only use the index whose `case` it
+    // has. An ended block is also filed under those who may see it, so that a search for an
+    // operator's own skips its rivals'.
+    db.step(
+      "index_blocks_by_status",
+      """
+        create index active_block_by_cell on block
+          using gin ((case when status = 'active' then cell_numbers end))
+          where case when status = 'active' then cell_numbers end is not null;
+        create index ended_block_by_cell on block
+          using gin ((case when status <> 'active' then cell_numbers end), (array[holder, 'staff']))
+          where case when status <> 'active' then cell_numbers end is not null;
+        create index active_block_by_extent on block using gist ((case when status = 'active' then box(
+          point(cell_numbers[1], low_hz),
+          point(cell_numbers[cardinality(cell_numbers)] + 0.5, high_hz - 0.5)) end));
+        create statistics active_cells on (case when status = 'active' then cell_numbers end) from block;
+        create statistics ended_cells on (case when status <> 'active' then cell_numbers end) from block;
+        analyze block
+        """,
+    ),
+    db.step(
+      "index_active_blocks_by_frequency",
+      "create index active_block_by_frequency on block (low_hz, high_hz, id) where status = 'active'",
+    ),
+    // The steps that first made these say why they're written this way. `offset 0` keeps Postgres
+    // from looking an ended block up by `seen_by` alone.
+    db.step(
+      "look_up_blocks_by_status",
+      """
+        drop function wide_blocks_in;
+        create function wide_blocks_in(wanted bigint[], over_bytes bigint, seen_by text)
+          returns setof text
+          language sql stable set enable_seqscan = off set jit = off set work_mem = '64MB'
+          begin atomic
+            select id from generate_series(1, cardinality(wanted), 32) first
+            join block on case when status = 'active' then cell_numbers end && wanted[first : first + 31]
+            where octet_length(cells) > over_bytes
+            union all
+            select id from generate_series(1, cardinality(wanted), 32) first, lateral (
+              select id from block
+              where case when status <> 'active' then cell_numbers end && wanted[first : first + 31]
+                and array[holder, 'staff'] && array[seen_by] and octet_length(cells) > over_bytes
+              offset 0) ended;
+          end;
+        create or replace function spans_used_in(wanted bigint[], from_hz bigint, to_hz bigint)
+          returns table (low_hz bigint, high_hz bigint)
+          language sql stable set enable_seqscan = off set jit = off set work_mem = '64MB'
+          begin atomic
+            with found as materialized (
+              select low_hz, high_hz from generate_series(1, cardinality(wanted), 32) first
+              join block on case when status = 'active' then cell_numbers end && wanted[first : first + 31]
+              where int8range(low_hz, high_hz) && int8range(from_hz, to_hz))
+            select distinct low_hz, high_hz from found;
+          end
+        """,
+    ),
   ]
 
   plain = access.sql_functions

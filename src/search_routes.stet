@@ -66,7 +66,10 @@ fn find_blocks(
   }
 
   var entries = access.entries(reader)
-  if not search.cell.is_empty() { entries = entries.where(access.shares_a_cell(search.cell)) }
+  if not search.cell.is_empty() {
+    entries = entries.where(access.shares_a_cell(reader, search.cell))
+  }
+
   if search.clashing is not none {
     edges = access.edges(reader, edit tx, query_of(search, entries).rows<access.Asked>())
     entries = entries.where(access.is_among(clashes.among(edit tx, edges)))
