@@ -187,6 +187,17 @@ test "the lowest refused cell is found among more blocks than are read at once" 
     expect taken(file(given.bolt, [wanted, span(813, 818, [0])])) == (4_000, 808)
     expect taken(file(given.bolt, [wanted, span(798, 818, [0])])) == (0, 808)
     expect file(given.bolt, [span(803, 813, [1, 4_999])]).status() == 201
+
+    // Among so many blocks, free spans are found by the index of cells.
+    free = "/free?low_hz=798&high_hz=818&cell="
+    for (cells, offers) in [
+      ("3000", `[{"low_hz":798,"high_hz":818}]`),
+      ("3000&cell=4500", `[{"low_hz":798,"high_hz":808},{"low_hz":813,"high_hz":818}]`),
+      ("5000", `[{"low_hz":798,"high_hz":803},{"low_hz":808,"high_hz":818}]`),
+    ] {
+      expect surrender(given.cora, file(given.cora, [span(798, 818, [3_000])])).status() == 200
+      expect given.bolt.get("{free}{cells}").json_at("items") == offers
+    }
   })
 }
 

@@ -244,19 +244,46 @@ pub Migrations is db.Schema {
               where case when status <> 'active' then cell_numbers end && wanted[first : first + 31]
                 and array[holder, 'staff'] && array[seen_by] and octet_length(cells) > over_bytes
               offset 0) ended;
-          end;
+          end
+        """,
+    ),
+    // The index of cells lists a block that has ended until Postgres next vacuums, once for each of
+    // its cells. So where few active blocks are near, their cells are read instead.
+    db.step(
+      "find_spans_among_active_blocks",
+      """
         create or replace function spans_used_in(wanted bigint[], from_hz bigint, to_hz bigint)
           returns table (low_hz bigint, high_hz bigint)
           language sql stable set enable_seqscan = off set jit = off set work_mem = '64MB'
           begin atomic
-            with found as materialized (
+            with near as materialized (
+              select low_hz, high_hz, cell_numbers, octet_length(cells) as bytes from block
+              where case when status = 'active' then box(
+                  point(cell_numbers[1], low_hz),
+                  point(cell_numbers[cardinality(cell_numbers)] + 0.5, high_hz - 0.5)) end
+                && (select box(point(min(cell), from_hz), point(max(cell), to_hz - 0.5)) from unnest(wanted) cell)
+              limit 500),
+            amount as materialized (
+              select count(*) < 500 and coalesce(sum(bytes), 0) < 500000 as is_small from near),
+            found as materialized (
+              select low_hz, high_hz from near
+              where (select is_small from amount) and exists (
+                select from (select unnest(cell_numbers) as cell) held
+                where (cell in (select unnest(wanted))) is true)
+              union all
               select low_hz, high_hz from generate_series(1, cardinality(wanted), 32) first
               join block on case when status = 'active' then cell_numbers end && wanted[first : first + 31]
-              where int8range(low_hz, high_hz) && int8range(from_hz, to_hz))
+              where not (select is_small from amount)
+                and int8range(low_hz, high_hz) && int8range(from_hz, to_hz))
             select distinct low_hz, high_hz from found;
           end
         """,
     ),
+    // By default, the more blocks have ended, the longer Postgres waits to vacuum.
+    db.step(
+      "vacuum_blocks_often",
+      "alter table block set (autovacuum_vacuum_scale_factor = 0, autovacuum_vacuum_threshold = 5000)",
+    ).ignorable(),
   ]
 
   plain = access.sql_functions

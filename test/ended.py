@@ -15,7 +15,7 @@ def surrendered(key, licence):
     return path
 
 
-def copy_ended(path, count):
+def copy_licence(path, count):
     number = path.split("/")[-1]
     sql(f"""
         insert into licence select id || '-' || n, holder, plan_id, status, expires_on, revision
@@ -63,16 +63,21 @@ try:
     before = {name: least_seconds(call) for name, call in calls.items()}
 
     ended = surrendered(acme, file(acme, band(range(0, 1000, 32))))
-    copy_ended(ended, 999)
+    copy_licence(ended, 999)
 
     # These are wide, and came to Acme as they were ended.
     wide = f"/licences/{file(cora, band(range(0, 1000, 8)))['number']}"
     expect(200, admin, "PATCH", wide, {"holder": "acme", "status": "revoked"})
-    copy_ended(wide, 299)
+    copy_licence(wide, 299)
 
     after = {name: least_seconds(call) for name, call in calls.items()}
     slowed = {name: round(seconds, 1) for name, seconds in after.items() if seconds > 5 * before[name] + 0.5}
     assert not slowed, slowed
+
+    # These were active a moment ago, so Postgres hasn't yet cleared them from its indexes.
+    copy_licence("/licences/" + file(acme, band(range(0, 1000, 32)))["number"], 999)
+    sql("update licence set status = 'expired' where holder = 'tenant:acme' and status = 'active'")
+    assert least_seconds(find_free) < 5 * before["free"] + 0.25
 
     held = file(bolt, WHOLE_BAND)
     assert expect(409, admin, "PATCH", ended, {"status": "active"})["code"] == "occupied"
