@@ -3,11 +3,10 @@
 # on an empty database, with PROGRAM, PORT and DATABASE_URL set.
 import random
 import sys
-import time
 from pathlib import Path
 
 sys.path.insert(0, str(Path(__file__).parent.parent / "test"))
-from harness import MHZ, PORTS, add_operator, block, expect, set_plan, sql, start, stop_all
+from harness import MHZ, PORTS, add_operator, block, expect, set_plan, sql, start, stop_all, timed
 
 CELLS = range(50_000)
 CHANNELS = 600
@@ -30,15 +29,6 @@ def fill():
     for table, rows in [("licence", licences), ("block (id, holder, licence_id, link, low_hz, high_hz, cells)", blocks)]:
         lines = "".join("\t".join(map(str, row)) + "\n" for row in rows)
         sql(f"copy {table} from stdin;\n{lines}\\.\n")
-
-
-def timed(name, max_seconds, *request):
-    began = time.monotonic()
-    reply = expect(*request)
-    seconds = time.monotonic() - began
-    print(f"{name}: {seconds:.2f} s")
-    assert seconds < max_seconds
-    return reply
 
 
 def filing(channels, draw_cells):

@@ -58,6 +58,15 @@ def expect(wanted, *request, **options):
     return reply
 
 
+def timed(name, max_seconds, *request):
+    began = time.monotonic()
+    reply = expect(*request)
+    seconds = time.monotonic() - began
+    print(f"{name}: {seconds:.2f} s")
+    assert seconds < max_seconds
+    return reply
+
+
 def least_seconds(call):
     """Returns the least of three tries, since the machine may be busy."""
     tries = []
