@@ -126,9 +126,10 @@ cells.
 
 With 300,000 blocks of 100 cells, on four cores, filing or transferring ten takes up to 0.6 s, and so
 does `GET /free` for 100 cells. `clashing=true` reads every block that's near those which the other
-parameters find. If that's the whole register, each page takes 10 to 15 s and over 256 MB of
-Postgres's temporary files, so search a band at a time if the register is much larger, or the server
-is busy.
+parameters find. If that's the whole register, each page takes up to 15 s and 200 MB of memory, and a
+map of 16 million cells takes no more. A search may use 512 MB, so search a band at a time if the
+register is much larger, or the server is busy. Leave Postgres's autovacuum on, because that clears
+ended blocks from the indexes of those in use.
 
 ## How sure it is
 ### Proved
@@ -223,6 +224,7 @@ Searching:
   seller's to that licence.
 - Nor do its logouts, password changes and revocations, however often they're sent. That's tried for
   generated mixes of writes. Repeats don't delay ending another person's or key's access.
-- The times for 300,000 blocks, by slow/register.py, which is run by hand.
+- `clashing=true` is answered in time on a map of 16 million cells. slow/layouts.py tries other
+  layouts of those, and slow/register.py has the times for 300,000 blocks. Both are run by hand.
 - Reading requests, writing replies, and loading, locking and saving a licence, even with retries,
   restarts and racing scripts.

@@ -15,7 +15,7 @@ import server/row
 import server/row_ids { Id }
 import server/tables { Admits, OfTenant }
 import server/verbs
-import ./block { Block, Cell, Cells, Hertz, Link }
+import ./block { Block, Cell, Cells, Extent, Hertz, Link }
 import ./database { accounts }
 import ./holding { Expiry, Licence, Status }
 import ./plan { Plan }
@@ -295,8 +295,8 @@ fn key_in(holder: owned.Tenant, number: Str) -> HoldingKey {
 
 // ## What a search reads
 
-// A block with its licence's details, which are none if it's a rival's. `active_cells` and
-// `ended_cells` are its cells as the two indexes have them.
+// A block with its licence's details, which are none if it's a rival's. `active_cells`,
+// `ended_cells` and `extent` are spelled as they are in the indexes.
 pub data Entry is Row {
   id: Text,
   low_hz: Hertz,
@@ -306,8 +306,7 @@ pub data Entry is Row {
   cell_numbers: List<Cell>,
   active_cells: List<Cell>?,
   ended_cells: List<Cell>?,
-  first_cell: Cell,
-  last_cell: Cell,
+  extent: Text?,
   status: Status,
   link: Link?,
   holder: Text?,
@@ -320,18 +319,18 @@ pub fn entries(reader: Reader) -> sql.Rows<Entry> {
   in_full: sql.Rows<Entry> = """
     select block.id, low_hz, high_hz, high_hz - low_hz as width_hz, cells, cell_numbers,
       case when block.status = 'active' then cell_numbers end as active_cells,
-      case when block.status <> 'active' then cell_numbers end as ended_cells,
-      cell_numbers[1] as first_cell, cell_numbers[cardinality(cell_numbers)] as last_cell,
+      case when block.status <> 'active' then cell_numbers end as ended_cells, extent,
       held.status, link, held.holder, held.id as licence, held.expires_on
-    from {blocks(reader)} join {licences(reader)} held on held.id = block.licence_id
+    from (select *, {extent} as extent from {blocks(reader)}) block
+    join {licences(reader)} held on held.id = block.licence_id
     """
   :operator(operator) = reader.who else return in_full
   """
     select * from {in_full} own
     union all
     select id, low_hz, high_hz, high_hz - low_hz, cells, cell_numbers,
-      case when status = 'active' then cell_numbers end, null,
-      cell_numbers[1], cell_numbers[cardinality(cell_numbers)], 'active', null, null, null, null
+      case when status = 'active' then cell_numbers end, null, {extent},
+      'active', null, null, null, null
     from {rivals_occupancy(operator)} rival
     """
 }
@@ -459,37 +458,27 @@ pub fn rivals_in(edit tx: Tx, key: HoldingKey, cell: Cell) -> List<Listed> {
     """))
 }
 
-// What `edges` needs of a search's entries.
-pub data Asked is Row {
-  id: Text,
-  low_hz: Hertz,
-  high_hz: Hertz,
-  cells: Text,
-  first_cell: Cell,
-  last_cell: Cell,
-  status: Status,
-  holder: Text?,
+// What `list_asked` needs of a search's entries.
+pub data Asked is Row { id: Text, cells: Text, status: Status, holder: Text? }
+
+// An active block. An operator can't tell its rivals apart, so theirs have no `holder`.
+pub data Held is Row { id: Text, holder: Text?, bytes: Int }
+
+// Lists each block in `found` that's active and isn't a rival's.
+pub fn list_asked(edit tx: Tx, found: sql.Rows<Asked>) -> List<Held> {
+  tx.all<Held>("""
+    select id, holder, octet_length(cells) as bytes from {found} found
+    where status = 'active' and holder is not null
+    """)
 }
 
-// Where a block starts or ends. An operator can't tell its rivals apart, so they have no `holder`.
-pub data Edge is Row { id: Text, holder: Text?, is_end: Bool, bytes: Int }
-
-// Returns the end of each block in `found` that's active and isn't a rival's, and the start of each
-// active block that's near them. They're lowest first, and an end comes before a start that it
-// touches.
-pub fn edges(reader: Reader, edit tx: Tx, found: sql.Rows<Asked>) -> List<Edge> {
-  tx.all<Edge>("""
-    with asked as materialized (
-      select id, holder, low_hz, high_hz, first_cell, last_cell, octet_length(cells) as bytes
-      from {found} found where status = 'active' and holder is not null)
-    select id, holder, is_end, bytes from (
-      select id, holder, true as is_end, bytes, high_hz as hz from asked
-      union all
-      select id, holder, false, octet_length(cells), low_hz from {entries(reader)} nearby
-      where {extent} && (
-        select box(point(min(asked.first_cell), min(asked.low_hz)), point(max(asked.last_cell), max(asked.high_hz)))
-        from asked)
-    ) edge order by hz, is_end desc
+// Lists each active block that could overlap any of the areas.
+pub fn list_near(reader: Reader, edit tx: Tx, areas: [Extent]) -> List<Held> {
+  boxes =
+    areas.map(area => "({area.first_cell},{area.low_hz}),({area.last_cell},{area.high_hz - 1})")
+  tx.all<Held>("""
+    select id, holder, octet_length(cells) as bytes from {entries(reader)} nearby
+    where extent && any({boxes}::text[]::box[])
     """)
 }
 

@@ -23,6 +23,27 @@ pub Block is Row
 
 pub fn Block.width_hz(self) -> Int { @high_hz - @low_hz }
 
+// A range of frequencies over a range of cells.
+pub data Extent { first_cell: Cell, last_cell: Cell, low_hz: Hertz, high_hz: Hertz }
+
+// The block's cells have to be in order.
+pub fn Block.extent(self) -> Extent {
+  cells = @cells.value
+  Extent {
+    first_cell: cells[0],
+    last_cell: cells[cells.size - 1],
+    low_hz: @low_hz,
+    high_hz: @high_hz,
+  }
+}
+
+pub fn Extent.widen_to(edit self, other: Extent) {
+  @first_cell = min(@first_cell, other.first_cell)
+  @last_cell = max(@last_cell, other.last_cell)
+  @low_hz = min(@low_hz, other.low_hz)
+  @high_hz = max(@high_hz, other.high_hz)
+}
+
 // Returns the block with its cells in order and listed once, so that equal blocks look the same.
 pub fn Block.normalized(self) -> Block {
   claim is_kept_as(self, result)

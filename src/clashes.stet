@@ -1,12 +1,15 @@
 // Looks through the register for clashes.
 import error
 import json
+import sql
 import server/db { Tx }
 import server/http
-import ./access { Edge, HoldingKey, Listed }
-import ./block { Block }
+import ./access { Asked, Held, HoldingKey, Listed, Reader }
+import ./block { Block, Extent }
 import ./clash { Gain, Taken }
-import ./sweep { Sweep }
+import ./packed { PackedCells }
+import ./sweep
+import ./sweep { Candidate }
 
 // Fails if a licence has gained spectrum that a rival holds. It has been saved, but not committed,
 // and `before` and `after` are the blocks that it had and has in use.
@@ -55,28 +58,71 @@ fn refuse(first: Taken?) {
 
 const max_cells_per_sweep = 500_000
 
-// Returns the ids of the blocks that clash, of those whose ends are in `edges`.
-pub fn among(edit tx: Tx, edges: [Edge]) -> List<Text> {
-  var clashing = Set<Text>(), sides = Map<Text?, Int>(), sweep = Sweep(0)
-  loop {
-    for batch in batches(edges, each => each.bytes) {
-      found = access.in_use(edit tx, batch.map(each => each.id))
-      positions = Map.of_pairs(List.filled_by(found.size, i => (copy found[i].id, i)))
-      for edge in batch {
-        current = found[positions.get(edge.id) else panic("a search reads one snapshot")].block
-        side = sides.get_or_insert(edge.holder, sides.size)
-        if not edge.is_end {
-          sweep.add(side, current)
-        } else if sweep.clashes(side, current) {
-          clashing.add(edge.id)
-        }
-      }
+// Each of these is another look in the index of extents.
+const max_areas = 16
 
-      sweep.limit(max_cells_per_sweep)
-    }
+// Returns the ids of the blocks in `found` that clash, apart from rivals'.
+pub fn among(reader: Reader, edit tx: Tx, found: sql.Rows<Asked>) -> List<Text> {
+  var loaded = Loaded {}
+  asked = access.list_asked(edit tx, found)
+  areas = areas_around(loaded.add(edit tx, asked, is_asked: true))
 
-    sweep = Sweep(sweep.last_cell.checked_add(1) else return clashing.keys())
+  is_loaded = Set.of(asked.map(each => each.id[..]))
+  var others = access.list_near(reader, edit tx, areas)
+  others.retain(each => not is_loaded.has(each.id))
+  _ = loaded.add(edit tx, others, is_asked: false)
+
+  // A statement gives other requests their turns, and keeps Postgres from ending the transaction
+  // for being idle.
+  var paused = Clock.monotonic()
+  clashes = sweep.clashing(take loaded.blocks, max_cells_per_sweep, () => {
+    if Clock.monotonic() - paused < 10ms { return }
+    _ = tx.one<Int>("select 1")
+    paused = Clock.monotonic()
+  })
+
+  var ids = List<Text>()
+  for i, each in asked {
+    if clashes[i] { ids.push(each.id) }
   }
+
+  ids
+}
+
+data Loaded { blocks: List<Candidate> = [], sides: Map<Text?, Int> = Map() }
+
+// Reads the blocks, adds them in the same order, and returns their extents.
+fn Loaded.add(edit self, edit tx: Tx, listed: [Held], is_asked: Bool) -> List<Extent> {
+  var extents = List<Extent>()
+  for batch in batches(listed, each => each.bytes) {
+    found = access.in_use(edit tx, batch.map(each => each.id))
+    positions = Map.of_pairs(List.filled_by(found.size, i => (copy found[i].id, i)))
+    for each in batch {
+      current = found[positions.get(each.id) else panic("a search reads one snapshot")].block
+      extents.push(current.extent())
+      @blocks.push(Candidate {
+        side: @sides.get_or_insert(each.holder, @sides.size),
+        is_asked,
+        low_hz: current.low_hz,
+        high_hz: current.high_hz,
+        cells: PackedCells(current.cells.value),
+      })
+    }
+  }
+
+  extents
+}
+
+// Returns a few extents that hold all of these, and little of the map between them.
+fn areas_around(take extents: List<Extent>) -> List<Extent> {
+  extents.sort_by(each => each.first_cell)
+  var areas = List<Extent>()
+  for i, each in extents {
+    if i % extents.size.ceil_div(max_areas) == 0 { areas.push(each) }
+    areas[areas.size - 1].widen_to(each)
+  }
+
+  areas
 }
 
 // Each batch is quick to read and to check, so other requests get their turns.

@@ -201,8 +201,8 @@ pub Migrations is db.Schema {
         """,
     ),
     // With `where status = 'active'`, Postgres could use any of these to list all of the active
-    // blocks, and then read their cells. This way a statement can only use the index whose `case` it
-    // has. An ended block is also filed under those who may see it, so that a search for an
+    // blocks, and then read their cells. This way a statement can only use the index whose `case`
+    // it has. An ended block is also filed under those who may see it, so that a search for an
     // operator's own skips its rivals'.
     db.step(
       "index_blocks_by_status",

@@ -14,7 +14,10 @@ import ./clashes
 import ./holding { Expiry, Status }
 import ./search { NoOtherParameters, Search }
 
-pub fn add_routes(edit router: http.Router<Text>) { router.query("GET /blocks", find_blocks) }
+pub fn add_routes(edit router: http.Router<Text>) {
+  // A search for clashes may keep all of the register's cells.
+  router.with(http.Options { memory: 512 << 20 }, group => group.query("GET /blocks", find_blocks))
+}
 
 // A rival's block has only its span and cells. The fields that are none are left out.
 data Found is Json, Row {
@@ -71,8 +74,8 @@ fn find_blocks(
   }
 
   if search.clashing is not none {
-    edges = access.edges(reader, edit tx, query_of(search, entries).rows<access.Asked>())
-    entries = entries.where(access.is_among(clashes.among(edit tx, edges)))
+    found = query_of(search, entries).rows<access.Asked>()
+    entries = entries.where(access.is_among(clashes.among(reader, edit tx, found)))
   }
 
   query = query_of(search, entries)
@@ -96,8 +99,6 @@ fn describe(entries: sql.Rows<Entry>) -> db_query.Table {
     column("high_hz", :int),
     column("width_hz", :int),
     column("cells", :text),
-    column("first_cell", :int),
-    column("last_cell", :int),
     column("link", :text),
     column("holder", :text),
     column("licence", :text),
