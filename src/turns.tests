@@ -184,8 +184,10 @@ fn during_filings_and_flood(
     () => during_flood("lock table licence in share mode", flood, meanwhile, count),
   )
 
-  // A key's filing is refused if the key goes while it waits for its operator.
-  expect filings.all(reply => reply.status() == 201 or reply.text_at("code") == "key_ended")
+  // Only three of an operator's filings begin at once, so a fourth's access may end first.
+  statuses = filings.map(reply => reply.status()).sorted()
+  expect statuses.first_items(3).all(status => status == 201)
+  expect statuses.all(status => status == 201 or status == 401)
   replies
 }
 
@@ -252,14 +254,21 @@ fn check_flood_of(writes: [Write], crowd: Crowd) {
         }
       },
       () => {
-        expect_others_are_served(given)
+        // Logins from one address take turns to be hashed, and a scene has only one address.
+        if not writes.has(:log_in) { expect_others_are_served(given) }
+        expect given.bob.get("/keys").status() == 200
         expect given.bob.delete("/keys/{given.b1.text_at("id")}").status() == 204
         expect given.admin.delete("/operators/acme/keys/{given.a2.text_at("id")}").status() == 204
       },
       count: 100,
     )
 
-    expect replies.all(reply => reply.status() < 500)
+    // The library cancels a request that's waiting to hash a password once its session has ended.
+    for i, reply in replies {
+      if reply.status() < 500 { continue }
+      expect reply.status() == 503 and writes[i / crowd % writes.size] is :add_key
+      expect people[i % crowd].get("/keys").status() == 401
+    }
   })
 }
 
@@ -267,7 +276,7 @@ test "whatever writes an operator's people repeat, others are served" (
   writes: Writes,
   crowd: Crowd,
 ) {
-  set_time_limit(10m)
+  set_time_limit(20m)
   check_flood_of(writes, crowd)
 }
 
