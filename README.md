@@ -206,8 +206,8 @@ Searching:
   spectrum and makes no clash. The seller's change is saved first, or gets 404.
 - A ruling that gives a revision is refused if an amendment or a transfer is saved while it waits.
 - A buyer can't pass 100,000 licences, even in a race with its own filing.
-- Blocks that cover wide areas don't slow a search for other cells, and ended licences don't slow a
-  rival's requests.
+- Blocks that cover wide areas don't slow a search for other cells, and 130,000 ended blocks add
+  little to a rival's searches, changes or `GET /free`.
 - Which blocks a search finds, their order, `total` and `next` tell an operator nothing of a rival's
   holder, licence numbers or expiry, and nor do `GET /free` or `taken`. The tests change those, and
   compare every page byte for byte. How long a request takes isn't covered.
