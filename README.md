@@ -160,8 +160,8 @@ Filing and changing a licence:
 
 These are about a licence once it's loaded, and up to where it's saved. A request can be refused
 before that, for its caller, size or form, for the quota, or because there's no plan. It can be
-refused afterward for a clash. That a valid request gets through is only tested, and so is working
-out who sent it.
+refused afterward for a clash, or for a buyer's quota. That a valid request gets through is only
+tested, and so is working out who sent it.
 
 Clashes:
 - Given a licence's blocks before and after a change, and some rivals' blocks, the check for clashes
