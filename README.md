@@ -3,8 +3,7 @@
 An HTTP register of who holds which radio spectrum, kept in Postgres. Operators file licences, and
 search by frequency and map cell. They see their own holdings in full, and a rival's only as occupied
 spans and cells. Staff see everything, and transfer licences between operators. A filing that breaks
-the band plan, or takes spectrum that a rival holds, is refused. NOTES.md has the open questions and
-the finer rules.
+the band plan, or takes spectrum that a rival holds, is refused. NOTES.md has the finer rules.
 
 ## Running it
 Build it with `stet build`, and set `DATABASE_URL` to a database on Postgres 14 or later. It creates
@@ -88,8 +87,8 @@ Each copy of the server runs four of an operator's requests at once, and at most
 or for any one person. The rest wait their turn, and get 429 `busy` if that takes over 25 s.
 Logging out, changing a password and revoking a key have turns of their own: six at once for an
 operator, or for all of the staff, and five for one person. A repeat for the same person or key waits
-until the first is done. So an operator holds at most 10 of the 16 connections to the database. If you
-set `SQL_POOL`, don't make it smaller.
+until the first is done. So an operator holds at most 10 of the 16 connections to the database, though
+two operators together can take all of them. If you set `SQL_POOL`, don't make it smaller.
 
 A search replies with `items`, a `total` for all pages, and `next` if there's another page. A rival's
 block is there only while its licence is active, and has just `low_hz`, `high_hz` and `cells`. Each
