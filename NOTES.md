@@ -86,7 +86,7 @@ In these rules, "I" am an operator.
 - A key works until it's revoked or its own maker is disabled, even if they change their password.
 - If a disabling is cut short, the person's keys may have stopped but still be listed, as not
   `active`, until it's sent again.
-- A person has at most 20 sessions. Another login ends the one that was least recently used.
+- A person has at most 20 sessions, so a further login ends an old one.
 - Logging out or changing a password waits for the changes that any of that person's sessions have
   begun.
 - A waiting `POST /keys` may get 503 if its session ends.

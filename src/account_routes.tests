@@ -26,3 +26,13 @@ test "a new password ends the old one and its sessions" {
     expect try_login("admin", "a better password").status() == 200
   })
 }
+
+test "a person's 21st login ends their first session" {
+  scenes.with_register(people => {
+    var later = List.filled_by(19, _ => signed_in("bolt"))
+    expect people.bolt.get("/keys").status() == 200
+    later.push(signed_in("bolt"))
+    expect people.bolt.get("/keys").status() == 401
+    for session in later { expect session.get("/keys").status() == 200 }
+  })
+}

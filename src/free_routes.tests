@@ -136,3 +136,39 @@ test "nothing is offered before there's a plan" {
     expect reply.status() == 409 and reply.text_at("code") == "no_plan"
   })
 }
+
+// A pair from 703 to 713, whose two blocks are in different cells.
+fn split_pair(uplink_cell: Int, downlink_cell: Int) -> List<scenes.Sent> {
+  [pair_in(703, 713, [uplink_cell])[0], pair_in(703, 713, [downlink_cell])[1]]
+}
+
+test "each block of a pair occupies only its own cells" {
+  scenes.with_register(people => {
+    expect file(people.acme, split_pair(1, 2)).status() == 201
+    path = "/free?low_hz=703&high_hz=723"
+    expect spans_in(people.bolt.get("{path}&cell=2")) == [(703, 723)]
+    for cell in [1, 2] {
+      expect spans_in(people.bolt.get("{path}&cell={cell}&paired=true")) == [(713, 723)]
+    }
+
+    expect file(people.bolt, split_pair(2, 1)).status() == 201
+    expect people.admin.get("/blocks?clashing=true").int_at("total") == 0
+  })
+}
+
+// `spans_used_in` looks in one way for under 500 blocks, and in another for more.
+test "free spans are found among 499, 500 and 501 blocks" {
+  set_time_limit(5m)
+  scenes.with_register(people => {
+    channels = List.filled_by(501, i => scenes.span(703 + 5 * i, 708 + 5 * i, [10, 12]))
+    path = "/free?low_hz=703&high_hz=3213"
+    for (from, to, first_free_hz) in [(0, 499, 3_198), (499, 500, 3_203), (500, 501, 3_208)] {
+      for blocks in channels[from..to].chunks(100) {
+        expect file(people.acme, blocks).status() == 201
+      }
+
+      expect spans_in(people.bolt.get("{path}&cell=12")) == [(first_free_hz, 3_213)]
+      expect spans_in(people.bolt.get("{path}&cell=11")) == [(703, 3_213)]
+    }
+  })
+}

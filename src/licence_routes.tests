@@ -187,3 +187,32 @@ test "filings that race for an operator's last licence don't both get it" {
     expect replies.count(reply => is_refused(reply, 409, "too_many_licences")) == 1
   })
 }
+
+test "a ruling that sets nothing still makes a new revision" {
+  with_register(people => {
+    filed = scenes.file(people.acme, [span(703, 713, [3])])
+    for (ruling, revision) in [("\{}", 2), (`{"revision":2}`, 3)] {
+      ruled = people.admin.patch(path_of(filed), ruling)
+      expect ruled.status() == 200
+      expect ruled.body == filed.body.replace(`"revision":1`, "\"revision\":{revision}")
+    }
+
+    expect is_refused(
+      scenes.amend(people.acme, filed, [span(703, 708, [3])]),
+      409,
+      "stale_revision",
+    )
+  })
+}
+
+test "a retry doesn't file twice, even if the first reply was too large to keep" {
+  set_time_limit(5m)
+  with_register(people => {
+    cells = List.filled_by(10_000, i => 100_000 + i)
+    blocks = List.filled_by(20, i => span(703 + 5 * i, 708 + 5 * i, cells))
+    acme = people.acme.with_header("idempotency-key", "k")
+    expect scenes.file(acme, blocks).status() == 201
+    expect is_refused(scenes.file(acme, blocks), 409, "already_done")
+    expect people.acme.get("/blocks?cell=100000").int_at("total") == 20
+  })
+}

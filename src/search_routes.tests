@@ -310,3 +310,40 @@ test "a search names any parameter that README.md doesn't list" (parameters: Par
     }
   })
 }
+
+// The index of ended blocks has "staff" beside operators' ids, and is also asked for "nobody".
+test "an operator whose code is staff or nobody finds only its own ended blocks" {
+  with_register(people => {
+    holders: List<TestClient> = [
+      people.acme,
+      scenes.add_operator(people.admin, "staff"),
+      scenes.add_operator(people.admin, "nobody"),
+    ]
+    for holder in holders {
+      filed = scenes.file(holder, [span(703, 708, List.filled_by(200, i => 1_000 + i))])
+      expect scenes.surrender(holder, filed).status() == 200
+    }
+
+    for count in [1, 33] {
+      query = List.filled_by(count, i => "cell={1_000 + i}").join("&")
+      for holder in holders {
+        found = holder.get("/blocks?{query}")
+        expect found.int_at("total") == 1 and found.text_at("items.0.holder") == holder.name
+      }
+
+      expect lows(people.bolt, query).is_empty() and lows(people.admin, query) == [703, 703, 703]
+    }
+  })
+}
+
+test "only a search's body is refused, and a stranger is told to sign in first" {
+  with_register(people => {
+    body = `{"cell":5}`
+    for path in ["/blocks?cell=5", "/free?low_hz=703&high_hz=708&cell=5"] {
+      expect people.acme.call("GET", path, body).status() == 400
+      expect anonymous().call("GET", path, body).status() == 401
+    }
+
+    expect people.acme.call("GET", "/keys", body).status() == 200
+  })
+}

@@ -204,6 +204,21 @@ test "a seller can't swap what it's selling, once staff have read it" {
   })
 }
 
+test "a ruling is refused for its number, then its holder, then its revision, and then a clash" {
+  scenes.with_register(people => {
+    filed = file(people.acme, [span(703, 713, [3])])
+    expect file(people.acme, [span(708, 718, [3])]).status() == 201
+    (admin, path, to_zinc) = (people.admin, path_of(filed), `{"holder":"zinc","revision":2}`)
+    expect admin.patch("/licences/L-0", to_zinc).status() == 404
+
+    unknown = admin.patch(path, to_zinc)
+    expect unknown.status() == 400 and unknown.text_at("field") == "holder"
+    expect is_stale(admin.patch(path, `{"holder":"bolt","revision":2}`))
+    expect is_occupied(admin.patch(path, `{"holder":"bolt","revision":1}`), 3, 708)
+    expect admin.get(path).body == filed.body
+  })
+}
+
 // ## The buyer's quota
 
 // Gives Bolt the surrendered licences B1, B2 and so on, in cell 900.
