@@ -1,3 +1,5 @@
+// Refusing a change that would make a clash, and finding the clashes that there are.
+import json
 import sql
 import tasks
 import server/scenarios { Reply, TestClient, wait }
@@ -208,13 +210,6 @@ test "a refused filing can be sent again under its idempotency key" {
     expect surrender(given.acme, given.p).status() == 200
     expect file(bolt, [span(703, 708, [5])]).status() == 201
   })
-}
-
-test "batches have every item once, in order" (sizes: List<u32>) {
-  items = sizes + List.filled(each(0, 2_000), 1)
-  found = batches(items, size => size)
-  expect found.flat_map(batch => copy batch) == items
-  expect found.all(batch => 1 <= batch.size <= max_batch_size)
 }
 
 // ## Races

@@ -12,8 +12,8 @@ import server/session_sql
 import server/slots
 import ./access
 import ./account_routes
-import ./clashes
 import ./database
+import ./failures
 import ./free_routes
 import ./key_routes
 import ./licence_routes
@@ -74,7 +74,7 @@ fn main() {
           port,
           http_config,
           access.sign_in,
-          clashes.with_taken,
+          failures.reply_to,
           add_routes,
           order: TakingTurns {},
         )

@@ -5,7 +5,7 @@ import server/db_group
 import server/http { Staff }
 import server/owned
 import ./access { HoldingKey, Operator, StoredPlan }
-import ./clashes
+import ./grants
 import ./holding { Holding }
 import ./plan
 import ./plan { Plan }
@@ -42,7 +42,7 @@ pub fn update_as_staff(edit tx: Tx, staff: Staff<Text>, number: Str, buyer: Str?
 type Changer = holder(Operator) | staff(staff: Staff<Text>, buyer: Str?)
 
 fn update(edit tx: Tx, changer: Changer, number: Str, change: Change) {
-  claim if succeeds { clashes.refuse_new returned _ }
+  claim if succeeds { grants.refuse_new_clash returned _ }
 
   key = match changer {
     :holder(operator) => access.holding_key(operator, number)
@@ -93,7 +93,7 @@ fn save(edit tx: Tx, key: HoldingKey, change: Change) {
     },
   )
 
-  clashes.refuse_new(edit tx, key, before, after.in_use())
+  grants.refuse_new_clash(edit tx, key, before, after.in_use())
 }
 
 // What the seller and the buyer hold under one number.
@@ -136,7 +136,7 @@ fn transfer(edit tx: Tx, from: HoldingKey, to: HoldingKey, change: Change) {
   check_quota(edit tx, to.holder, unsaved: 0)
 
   // All of it is new to the buyer, and the seller is now one of its rivals.
-  clashes.refuse_new(edit tx, to, Map(), after.buyer.in_use())
+  grants.refuse_new_clash(edit tx, to, Map(), after.buyer.in_use())
 }
 
 fn tables(edit held: Holding, edit group: db_group.Tables) {

@@ -10,9 +10,9 @@ import server/row
 import server/verbs { Verbs }
 import ./access { Entry, Reader }
 import ./block { Cells, Hertz, Link }
-import ./clashes
 import ./holding { Expiry, Status }
 import ./search { NoOtherParameters, Search }
+import ./search_clashing
 
 pub fn add_routes(edit router: http.Router<Text>) {
   // A search for clashes may keep all of the register's cells.
@@ -75,7 +75,7 @@ fn find_blocks(
 
   if search.clashing is not none {
     found = query_of(search, entries).rows<access.Asked>()
-    entries = entries.where(access.is_among(clashes.among(reader, edit tx, found)))
+    entries = entries.where(access.is_among(search_clashing.among(reader, edit tx, found)))
   }
 
   query = query_of(search, entries)
