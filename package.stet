@@ -9,5 +9,9 @@ limits src/main.stet
   only src/access may use server/tables, other opt-outs
   nobody may use db.unchecked
 
+  // These reach rivals' ended blocks, and the grants of their licences.
+  only src/grants may use src/access.grants, src/access.blocks_under
+  only src/grants may use src/access.rivals_blocks, src/access.rivals_blocks_granted_after
+
   // Licences and blocks are saved only where their rules are proved.
   only src/register may use db_group.update, db_group.update_several, db_group.update_each

@@ -15,8 +15,8 @@ import server/row
 import server/row_ids { Id }
 import server/tables { Admits, OfTenant }
 import server/verbs
-import ./block { Block, Cell, Cells, Extent, Hertz, Link }
-import ./database { accounts }
+import ./block { Cell, Cells, Hertz, Link }
+import ./database { accounts, extent }
 import ./holding { Expiry, Licence, Status }
 import ./plan { Plan }
 import ./span { Span }
@@ -265,7 +265,7 @@ pub fn count_licences(edit tx: Tx, holder: owned.Tenant) -> Int {
 pub check HoldingKey {
   pub readonly group: db_group.Key,
   pub readonly holder: owned.Tenant,
-  number: Text,
+  pub readonly number: Text,
 }
 
 // Under a rival's number, the group is empty.
@@ -331,12 +331,14 @@ pub fn entries(reader: Reader) -> sql.Rows<Entry> {
     select id, low_hz, high_hz, high_hz - low_hz, cells, cell_numbers,
       case when status = 'active' then cell_numbers end, null, {extent},
       'active', null, null, null, null
-    from {rivals_occupancy(operator)} rival
+    from {rivals_occupancy(operator.tenant)} rival
     """
 }
 
+// ## Occupancy
+
 // All that an operator can read of a rival's block. The id is random.
-data Occupancy is Row {
+pub data Occupancy is Row {
   id: Text,
   low_hz: Hertz,
   high_hz: Hertz,
@@ -345,9 +347,15 @@ data Occupancy is Row {
   status: Status,
 }
 
-// This mustn't look at expiry, or the day that a block disappeared would give the date away.
-fn rivals_occupancy(operator: Operator) -> sql.Rows<Occupancy> {
-  Blocks.whole().any_owner_read<Occupancy>("holder <> {operator.tenant.id} and status = 'active'")
+// Everyone's blocks that are in use. This mustn't look at expiry, or the day that a block
+// disappeared would give the date away.
+pub fn occupancy(_: Reader) -> sql.Rows<Occupancy> {
+  Blocks.whole().any_owner_read<Occupancy>("status = 'active'")
+}
+
+// The same, without the operator's own.
+pub fn rivals_occupancy(operator: owned.Tenant) -> sql.Rows<Occupancy> {
+  Blocks.whole().any_owner_read<Occupancy>("holder <> {operator.id} and status = 'active'")
 }
 
 // ## Matching cells
@@ -393,145 +401,27 @@ pub fn spans_in_use(_: Reader, edit tx: Tx, cells: [Cell], range: Span) -> List<
   tx.all<Span>("select * from spans_used_in({cells}::bigint[], {range.low_hz}, {range.high_hz})")
 }
 
-// ## Looking for clashes
-// Cells are most of the register, so blocks are listed without them, and then read in batches.
+// ## What a grant reads
+// Some of these rows are rivals' ended blocks, so package.stet keeps these functions to
+// grants.stet.
 
-// A block that may be in use. `bytes` is the size of its cells.
-pub data Listed is Row { id: Text, first_cell: Cell, bytes: Int }
-
-data Placed is Row {
-  id: Text,
-  licence_id: Text,
-  low_hz: Hertz,
-  high_hz: Hertz,
-  cells: json.AsText<Cells>,
-  cell_numbers: List<Cell>,
-  status: Status,
-}
-
-fn blocks_of(key: HoldingKey) -> sql.Rows<Placed> {
-  Blocks.whole().any_owner_read<Placed>("licence_id = {key.number}")
-}
-
-fn rivals_of(key: HoldingKey) -> sql.Rows<Placed> {
-  Blocks.whole().any_owner_read<Placed>("holder <> {key.holder.id}")
-}
-
-fn listed(edit tx: Tx, rows: sql.Rows<Placed>) -> List<Listed> {
-  tx.all<Listed>("""
-    select id, cell_numbers[1] as first_cell, octet_length(cells) as bytes from {rows} placed
-    order by first_cell
-    """)
-}
-
-// It's null if the block has ended. This has to be spelled as it is in active_block_by_extent.
-const extent: Sql = """
-  case when status = 'active' then box(
-    point(cell_numbers[1], low_hz),
-    point(cell_numbers[cardinality(cell_numbers)] + 0.5, high_hz - 0.5)) end
-  """
-
-fn near(key: HoldingKey) -> sql.Rows<Placed> {
-  rivals_of(key).where("{extent} && any(array(select {extent} from {blocks_of(key)} own))")
-}
-
-// Lists every rival's block that could overlap one of the licence's, by its first cell.
-pub fn rivals_near(edit tx: Tx, key: HoldingKey) -> List<Listed> { listed(edit tx, near(key)) }
-
-// Whether there are over 2,000 of those. `materialized` keeps the limit from making a scan of the
-// whole table look cheap.
-pub fn is_crowded(edit tx: Tx, key: HoldingKey) -> Bool {
-  found = tx.one<Text>("""
-    with nearby as materialized (select id from {near(key)} placed)
-    select id from nearby limit 1 offset 2000
-    """)
-  found is not none
-}
-
-// Lists the rivals' blocks that have this cell, and share some width with one of the licence's.
-pub fn rivals_in(edit tx: Tx, key: HoldingKey, cell: Cell) -> List<Listed> {
-  tables.any_views_and_functions()
-  listed(edit tx, rivals_of(key).where("""
-    id = any(array(select wide_blocks_in(array[{cell}::bigint], 0, 'nobody')))
-      and int8range(low_hz, high_hz)
-        && (select range_agg(int8range(own.low_hz, own.high_hz)) from {blocks_of(key)} own)
-    """))
-}
-
-// What `list_asked` needs of a search's entries.
-pub data Asked is Row { id: Text, cells: Text, status: Status, holder: Text? }
-
-// An active block. An operator can't tell its rivals apart, so theirs have no `holder`.
-pub data Held is Row { id: Text, holder: Text?, bytes: Int }
-
-// Lists each block in `found` that's active and isn't a rival's.
-pub fn list_asked(edit tx: Tx, found: sql.Rows<Asked>) -> List<Held> {
-  tx.all<Held>("""
-    select id, holder, octet_length(cells) as bytes from {found} found
-    where status = 'active' and holder is not null
-    """)
-}
-
-// Lists each active block that could overlap any of the areas.
-pub fn list_near(reader: Reader, edit tx: Tx, areas: [Extent]) -> List<Held> {
-  boxes =
-    areas.map(area => "({area.first_cell},{area.low_hz}),({area.last_cell},{area.high_hz - 1})")
-  tx.all<Held>("""
-    select id, holder, octet_length(cells) as bytes from {entries(reader)} nearby
-    where extent && any({boxes}::text[]::box[])
-    """)
-}
-
-// The subquery hides how many ids there are, so that Postgres always hashes them.
-pub fn is_among(ids: [Text]) -> sql.Where<Entry> {
-  "(id in (select unnest((select {ids}::text[])))) is true"
-}
-
-pub data InUse is Row { id: Text, block: Block }
-
-// Reads these blocks, apart from any that have gone or whose licences aren't active. That's no more
-// than a search would show of them.
-pub fn in_use(edit tx: Tx, ids: [Text]) -> List<InUse> {
-  active_among(edit tx, Blocks.whole().any_owner_read<Placed>("id = any({ids}::text[])"))
-}
-
-// The same, but also leaves out any that the key's holder has bought since they were listed.
-pub fn in_rivals_use(edit tx: Tx, key: HoldingKey, ids: [Text]) -> List<InUse> {
-  active_among(edit tx, rivals_of(key).where("id = any({ids}::text[])"))
-}
-
-fn active_among(edit tx: Tx, wanted: sql.Rows<Placed>) -> List<InUse> {
-  tx.all<InUse>("""
-    select id, 'unpaired' as link, low_hz, high_hz, cells from {wanted} placed where status = 'active'
-    """)
-}
-
-// ## Grants
-// A grant is a change that puts blocks into an operator's use. Each licence has the number of its
-// latest. They're numbered under a lock that's held until the commit, so they're committed in
-// order.
-
-type Grants {}
+pub type Grants {}
 Grants is tables.Shared { name = "licence_grant" }
 
-pub fn latest_grant(edit tx: Tx) -> Int {
-  row.required(tx.one<Int>("select coalesce(max(number), 0) from {Grants.rows()}"))
+pub fn grants() -> sql.Writable<Grants, sql.Everyone> { Grants.rows() }
+
+pub fn blocks_under(key: HoldingKey) -> sql.Rows<Occupancy> {
+  Blocks.whole().any_owner_read<Occupancy>("licence_id = {key.number}")
 }
 
-// Waits for any other grant to be committed, and keeps later ones waiting.
-pub fn add_grant(edit tx: Tx, key: HoldingKey) {
-  tx.execute("select pg_advisory_xact_lock(hashtext(current_schema() || ' licence_grant'))")
-  tx.execute("""
-    insert into {Grants.rows()} (licence_id, number) values ({key.number}, {latest_grant(edit tx) + 1})
-    on conflict (licence_id) do update set number = excluded.number
+pub fn rivals_blocks(key: HoldingKey) -> sql.Rows<Occupancy> {
+  Blocks.whole().any_owner_read<Occupancy>("holder <> {key.holder.id}")
+}
+
+// The blocks of rivals' licences that have had a later grant.
+pub fn rivals_blocks_granted_after(key: HoldingKey, grant: Int) -> sql.Rows<Occupancy> {
+  later = grants().where("number > {grant}")
+  Blocks.whole().any_owner_read<Occupancy>("""
+    holder <> {key.holder.id} and licence_id = any(array(select later.licence_id from {later} later))
     """)
-}
-
-// Lists the blocks of rivals' licences that have had a later grant, by their first cells.
-pub fn rivals_granted_after(edit tx: Tx, key: HoldingKey, grant: Int) -> List<Listed> {
-  later = Grants.rows().where("number > {grant}")
-  listed(
-    edit tx,
-    rivals_of(key).where("licence_id = any(array(select later.licence_id from {later} later))"),
-  )
 }

@@ -1,4 +1,5 @@
 // The tables, and how accounts are kept in them.
+import sql
 import server/api_keys_sql
 import server/db
 import server/db_group
@@ -10,6 +11,14 @@ import server/session_sql
 import ./access
 
 pub const accounts: members_sql.Accounts = members_sql.Accounts {}
+
+// The box that holds a block, with its cells along one side and its frequencies along the other.
+// It's null if the block has ended. This has to be spelled as it is in `active_block_by_extent`.
+pub const extent: Sql = """
+  case when status = 'active' then box(
+    point(cell_numbers[1], low_hz),
+    point(cell_numbers[cardinality(cell_numbers)] + 0.5, high_hz - 0.5)) end
+  """
 
 pub type Migrations {}
 

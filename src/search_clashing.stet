@@ -1,9 +1,10 @@
 // Answers a search's `clashing=true`.
-import sql
+import sql { Row }
 import server/db { Tx }
-import ./access { Asked, Held, Reader }
+import ./access { Entry, Reader }
 import ./batches
 import ./block { Block, Extent }
+import ./holding { Status }
 import ./packed { PackedCells }
 import ./sweep
 import ./sweep { Candidate }
@@ -13,11 +14,21 @@ const max_cells_per_sweep = 500_000
 // Each of these is another look in the index of extents.
 const max_areas = 16
 
-// Returns the ids of the blocks in `found` that clash, apart from rivals'.
-pub fn among(reader: Reader, edit tx: Tx, found: sql.Rows<Asked>) -> List<Text> {
+// An entry that meets the search's other conditions.
+pub data Matched is Row { id: Text, cells: Text, status: Status, holder: Text? }
+
+// Returns a condition that picks the blocks in `matched` that clash, apart from rivals'.
+pub fn among(reader: Reader, edit tx: Tx, matched: sql.Rows<Matched>) -> sql.Where<Entry> {
+  ids = clashing_ids(reader, edit tx, matched)
+
+  // The subquery hides how many ids there are, so that Postgres always hashes them.
+  "(id in (select unnest((select {ids}::text[])))) is true"
+}
+
+fn clashing_ids(reader: Reader, edit tx: Tx, matched: sql.Rows<Matched>) -> List<Text> {
   var loaded = Loaded {}, positions = List<Size>(), extents = List<Extent>()
-  asked = access.list_asked(edit tx, found)
-  read_each(edit tx, asked, (holder, each) => {
+  asked = list_asked(edit tx, matched)
+  read_each(reader, edit tx, asked, (holder, each) => {
     positions.push(loaded.blocks.size)
     extents.push(each.extent())
     loaded.add(holder, each, is_asked: true)
@@ -25,9 +36,9 @@ pub fn among(reader: Reader, edit tx: Tx, found: sql.Rows<Asked>) -> List<Text> 
 
   areas = areas_around(extents)
   is_loaded = Set.of(asked.map(each => each.id[..]))
-  var others = access.list_near(reader, edit tx, areas)
+  var others = list_near(reader, edit tx, areas)
   others.retain(each => not is_loaded.has(each.id))
-  read_each(edit tx, others, (holder, each) => loaded.add(holder, each, is_asked: false))
+  read_each(reader, edit tx, others, (holder, each) => loaded.add(holder, each, is_asked: false))
 
   clashes = sweep_with_pauses(edit tx, take loaded.blocks)
   var ids = List<Text>()
@@ -36,6 +47,28 @@ pub fn among(reader: Reader, edit tx: Tx, found: sql.Rows<Asked>) -> List<Text> 
   }
 
   ids
+}
+
+// An active block that hasn't been read yet. `bytes` is the size of its cells. An operator can't
+// tell its rivals apart, so theirs have no `holder`.
+data SizedEntry is Row { id: Text, bytes: Int, holder: Text? }
+
+// Lists each block in `matched` that's active and isn't a rival's.
+fn list_asked(edit tx: Tx, matched: sql.Rows<Matched>) -> List<SizedEntry> {
+  tx.all<SizedEntry>("""
+    select id, holder, octet_length(cells) as bytes from {matched} found
+    where status = 'active' and holder is not null
+    """)
+}
+
+// Lists each active block that could overlap any of the areas.
+fn list_near(reader: Reader, edit tx: Tx, areas: [Extent]) -> List<SizedEntry> {
+  boxes =
+    areas.map(area => "({area.first_cell},{area.low_hz}),({area.last_cell},{area.high_hz - 1})")
+  tx.all<SizedEntry>("""
+    select id, holder, octet_length(cells) as bytes from {access.entries(reader)} nearby
+    where extent && any({boxes}::text[]::box[])
+    """)
 }
 
 // The blocks to sweep. Each holder's are on one side.
@@ -52,9 +85,9 @@ fn Loaded.add(edit self, holder: Text?, added: Block, is_asked: Bool) {
 }
 
 // Reads the blocks, and visits each with its holder, in the order of the list.
-fn read_each(edit tx: Tx, listed: [Held], visit: fn(Text?, Block)) {
+fn read_each(reader: Reader, edit tx: Tx, listed: [SizedEntry], visit: fn(Text?, Block)) {
   for batch in batches.split(listed, each => each.bytes) {
-    found = access.in_use(edit tx, batch.map(each => each.id))
+    found = batches.load(edit tx, access.occupancy(reader), batch.map(each => each.id))
     positions = Map.of_pairs(List.filled_by(found.size, i => (copy found[i].id, i)))
     for each in batch {
       at = positions.get(each.id) else panic("a search reads one snapshot")

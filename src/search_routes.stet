@@ -74,8 +74,8 @@ fn find_blocks(
   }
 
   if search.clashing is not none {
-    found = query_of(search, entries).rows<access.Asked>()
-    entries = entries.where(access.is_among(search_clashing.among(reader, edit tx, found)))
+    matched = query_of(search, entries).rows<search_clashing.Matched>()
+    entries = entries.where(search_clashing.among(reader, edit tx, matched))
   }
 
   query = query_of(search, entries)
