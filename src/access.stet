@@ -358,40 +358,28 @@ pub fn rivals_occupancy(operator: owned.Tenant) -> sql.Rows<Occupancy> {
   Blocks.whole().any_owner_read<Occupancy>("holder <> {operator.id} and status = 'active'")
 }
 
-// ## Matching cells
+// ## The database's functions
+// These read everyone's blocks, so call them only from here. database.stet says how they work.
 
 pub const sql_functions: List<declared.Allowed> =
   tables.views_and_functions(["wide_blocks_in", "spans_used_in"])
 
-// A block is wide if its cells take more than this as JSON, which Postgres knows without reading
-// them.
-const max_narrow_bytes = 256
+pub data BlockId is Row { id: Text }
 
-// A wide block's cells are never read, but looked up by `wide_blocks_in`. That sees everyone's
-// blocks, but here its ids only pick from the reader's entries.
-//
-// For a narrow block, `&&` can use the index of cells, but where Postgres chooses not to, it
-// compares every pair of cells. So a long list is hashed instead. `is true` keeps Postgres from
-// turning that into a join.
-pub fn shares_a_cell(reader: Reader, wanted: [Cell]) -> sql.Where<Entry> {
+// Selects the blocks in any of the cells whose own cells take more than `over_bytes`. An ended one
+// is selected only for its holder's id, or for "staff". No operator can pass for that, whatever its
+// code is, because each id begins with "tenant:".
+pub fn wide_ids_in(reader: Reader, cells: [Cell], over_bytes: Int) -> sql.Rows<BlockId> {
   tables.any_views_and_functions()
   seen_by: Text = if reader.who is :operator(operator) { operator.tenant.id } else { "staff" }
-  if wanted.size <= 32 {
-    return """
-      (octet_length(cells) <= {max_narrow_bytes}
-          and (active_cells && {wanted}::bigint[] or ended_cells && {wanted}::bigint[]))
-        or id = any(array(select wide_blocks_in({wanted}::bigint[], {max_narrow_bytes}, {seen_by})))
-      """
-  }
+  "select wide_blocks_in({cells}::bigint[], {over_bytes}, {seen_by}) as id"
+}
 
-  """
-    case when octet_length(cells) <= {max_narrow_bytes}
-      then exists (
-        select 1 from (select unnest(entry.cell_numbers) as cell) held
-        where (held.cell in (select unnest({wanted}::bigint[]))) is true)
-      else id in (select wide_blocks_in({wanted}::bigint[], {max_narrow_bytes}, {seen_by}))
-    end
-    """
+// Selects every active block in the cell. Any block's cells take more than 0 bytes, so none is too
+// narrow. "nobody" is neither an operator's id nor "staff", so no ended block is selected.
+pub fn active_ids_in(cell: Cell) -> sql.Rows<BlockId> {
+  tables.any_views_and_functions()
+  "select wide_blocks_in(array[{cell}::bigint], 0, 'nobody') as id"
 }
 
 // Returns the spans of active licences' blocks that overlap `range` in any of the cells. They're

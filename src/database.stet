@@ -9,16 +9,23 @@ import server/members_sql
 import server/owned
 import server/session_sql
 import ./access
+import ./block { Extent }
 
 pub const accounts: members_sql.Accounts = members_sql.Accounts {}
 
 // The box that holds a block, with its cells along one side and its frequencies along the other.
-// It's null if the block has ended. This has to be spelled as it is in `active_block_by_extent`.
+// The half units keep it clear of the blocks that it only touches. It's null if the block has
+// ended. This has to be spelled as it is in `active_block_by_extent`.
 pub const extent: Sql = """
   case when status = 'active' then box(
     point(cell_numbers[1], low_hz),
     point(cell_numbers[cardinality(cell_numbers)] + 0.5, high_hz - 0.5)) end
   """
+
+// Returns the box that `extent` would give a block that filled the area, as Postgres reads one.
+pub fn box_of(area: Extent) -> Text {
+  "({area.first_cell},{area.low_hz}),({area.last_cell}.5,{area.high_hz - 1}.5)"
+}
 
 pub type Migrations {}
 

@@ -88,7 +88,7 @@ fn is_crowded(edit tx: Tx, key: HoldingKey) -> Bool {
 fn rivals_in(key: HoldingKey, cell: Cell) -> sql.Rows<Occupancy> {
   own = access.blocks_under(key)
   access.rivals_blocks(key).where("""
-    id = any(array(select wide_blocks_in(array[{cell}::bigint], 0, 'nobody')))
+    id = any(array(select active.id from {access.active_ids_in(cell)} active))
       and int8range(low_hz, high_hz)
         && (select range_agg(int8range(own.low_hz, own.high_hz)) from {own} own)
     """)

@@ -4,6 +4,7 @@ import server/db { Tx }
 import ./access { Entry, Reader }
 import ./batches
 import ./block { Block, Extent }
+import ./database
 import ./holding { Status }
 import ./packed { PackedCells }
 import ./sweep
@@ -63,8 +64,7 @@ fn list_asked(edit tx: Tx, matched: sql.Rows<Matched>) -> List<SizedEntry> {
 
 // Lists each active block that could overlap any of the areas.
 fn list_near(reader: Reader, edit tx: Tx, areas: [Extent]) -> List<SizedEntry> {
-  boxes =
-    areas.map(area => "({area.first_cell},{area.low_hz}),({area.last_cell},{area.high_hz - 1})")
+  boxes = areas.map(area => database.box_of(area))
   tx.all<SizedEntry>("""
     select id, holder, octet_length(cells) as bytes from {access.entries(reader)} nearby
     where extent && any({boxes}::text[]::box[])

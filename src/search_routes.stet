@@ -12,6 +12,7 @@ import ./access { Entry, Reader }
 import ./block { Cells, Hertz, Link }
 import ./holding { Expiry, Status }
 import ./search { NoOtherParameters, Search }
+import ./search_cells
 import ./search_clashing
 
 pub fn add_routes(edit router: http.Router<Text>) {
@@ -70,7 +71,7 @@ fn find_blocks(
 
   var entries = access.entries(reader)
   if not search.cell.is_empty() {
-    entries = entries.where(access.shares_a_cell(reader, search.cell))
+    entries = entries.where(search_cells.shares_a_cell(reader, search.cell))
   }
 
   if search.clashing is not none {
