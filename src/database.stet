@@ -1,4 +1,31 @@
-// The tables, and how accounts are kept in them.
+// The migrations, and what they leave in the database today. Each name below is followed by the
+// steps that have its SQL. A test compares the names with a real database. The library's own, which
+// begin with st_ or acted_once, aren't listed.
+//
+// Tables:
+// - `band_plan`: create_band_plan. plan_is_never_edited gives it a trigger.
+// - `operator`: create_operator.
+// - `licence`: create_licence_and_block. give_blocks_a_status adds the key that blocks refer to.
+// - `block`: create_licence_and_block. index_blocks_for_search adds `cell_numbers`, which is its
+//   cells as an array, and give_blocks_a_status adds `status`. See also vacuum_blocks_often.
+// - `licence_grant`: create_licence_grant. Its foreign key is in grant_outlasts_transfer.
+//
+// Indexes, apart from the tables' keys:
+// - `only_one_plan`: create_band_plan.
+// - `block_by_licence`: create_licence_and_block.
+// - `block_by_frequency`: index_blocks_for_search.
+// - `active_block_by_frequency`: index_active_blocks_by_frequency.
+// - `active_block_by_cell`: index_blocks_by_status.
+// - `ended_block_by_cell`: index_blocks_by_status.
+// - `active_block_by_extent`: index_blocks_by_status.
+//
+// Functions that statements call:
+// - `wide_blocks_in`: look_up_blocks_by_status.
+// - `spans_used_in`: find_spans_among_active_blocks.
+//
+// Functions that triggers call:
+// - `stop_keys`: disabling_stops_keys. It runs when an account is disabled.
+// - `take_status`: give_blocks_a_status. It runs when a block is added.
 import sql
 import server/api_keys_sql
 import server/db
@@ -13,9 +40,9 @@ import ./block { Extent }
 
 pub const accounts: members_sql.Accounts = members_sql.Accounts {}
 
-// The box that holds a block, with its cells along one side and its frequencies along the other.
-// The half units keep it clear of the blocks that it only touches. It's null if the block has
-// ended. This has to be spelled as it is in `active_block_by_extent`.
+// The box from a block's first cell and lowest frequency to its last and highest. Its cells are in
+// order, so that holds all of it. The half units keep it clear of the blocks that it only touches.
+// It's null if the block has ended. This has to be spelled as it is in `active_block_by_extent`.
 pub const extent: Sql = """
   case when status = 'active' then box(
     point(cell_numbers[1], low_hz),
@@ -83,6 +110,7 @@ pub Migrations is db.Schema {
         create index block_by_licence on block (licence_id)
         """,
     ),
+    // index_blocks_by_status replaces `block_by_cell`. The rest of this stays.
     db.step(
       "index_blocks_for_search",
       """
@@ -97,9 +125,7 @@ pub Migrations is db.Schema {
     // A licence's foreign key stops its plan from being deleted, and this stops it from being
     // edited. Either could leave blocks off the raster.
     db_rules.on_update("plan_is_never_edited", "band_plan", "false"),
-    // Postgres prices `&&` as if arrays were short, so it often skips the index of cells and reads
-    // them all. Here the index is its only choice. It's slow with many keys, so it gets 32 at a
-    // time. A result that outgrew `work_mem` would be checked against the cells after all.
+    // look_up_blocks_by_status replaces this function.
     db.step(
       "create_wide_blocks_in",
       """
@@ -141,9 +167,7 @@ pub Migrations is db.Schema {
       "delete_keys_of_disabled",
       "delete from st_key where maker in (select id from st_member where disabled)",
     ).ignorable(),
-    // As in `wide_blocks_in`, the index of cells is Postgres's only choice. It would take the index
-    // of frequencies if that could serve the range or the grouping, and then read every block's
-    // cells. Many blocks have the same span, and one active licence among them is enough.
+    // find_spans_among_active_blocks replaces this function.
     db.step(
       "create_spans_used_in",
       """
@@ -163,8 +187,7 @@ pub Migrations is db.Schema {
           end
         """,
     ).ignorable(),
-    // A block's cells are in order, so this box holds all of it. The half units keep it clear of
-    // the blocks that it only touches.
+    // index_blocks_by_status replaces this index.
     db.step(
       "index_blocks_by_extent",
       """
@@ -241,8 +264,13 @@ pub Migrations is db.Schema {
       "index_active_blocks_by_frequency",
       "create index active_block_by_frequency on block (low_hz, high_hz, id) where status = 'active'",
     ),
-    // The steps that first made these say why they're written this way. `offset 0` keeps Postgres
-    // from looking an ended block up by `seen_by` alone.
+    // `wide_blocks_in` returns the ids of the blocks that have a wanted cell, and whose cells take
+    // more than `over_bytes`. It only returns an ended one if `seen_by` is its holder or 'staff'.
+    //
+    // Postgres prices `&&` as if arrays were short, so it often skips the indexes of cells and
+    // reads them all. Here those indexes are its only choice. They're slow with many keys, so they
+    // get 32 at a time. A result that outgrew `work_mem` would be checked against the cells after
+    // all. `offset 0` keeps Postgres from looking an ended block up by `seen_by` alone.
     db.step(
       "look_up_blocks_by_status",
       """
@@ -263,8 +291,15 @@ pub Migrations is db.Schema {
           end
         """,
     ),
+    // `spans_used_in` returns the spans of the active blocks that have a wanted cell, and share
+    // some width with the range.
+    //
     // The index of cells lists a block that has ended until Postgres next vacuums, once for each of
     // its cells. So where few active blocks are near, their cells are read instead.
+    //
+    // Otherwise that index is Postgres's only choice, for the same reasons as in `wide_blocks_in`.
+    // It would take an index of frequencies if that could serve the range or the `distinct`, and
+    // then read every block's cells. `int8range` and `materialized` prevent that.
     db.step(
       "find_spans_among_active_blocks",
       """
