@@ -90,9 +90,9 @@ test "an old clash can be renewed, kept or given up, but not widened or taken ag
   })
 }
 
-const steps_before_clashes = 17
+const steps_before_clashes_were_refused = 17
 
-test "clashes in a database from the old version stay, and are found" {
+test "clashes from before they were refused stay, and are found" {
   old_rows: [Sql] = [
     "insert into band_plan values (1, 703, 5, 55)",
     "insert into operator values ('tenant:acme', 'acme', 'Acme'), ('tenant:bolt', 'bolt', 'Bolt')",
@@ -106,7 +106,7 @@ test "clashes in a database from the old version stay, and are found" {
         ('w', 'tenant:bolt', 'W', 'unpaired', 708, 718, '[5]')
       """,
   ]
-  scenes.with_old_rows(steps_before_clashes, old_rows, () => {
+  scenes.with_old_rows(steps_before_clashes_were_refused, old_rows, () => {
     admin = scenes.signed_in("admin")
     expect clashing(admin) == [(703, "acme"), (708, "bolt")]
     expect taken(file(scenes.add_operator(admin, "cora"), [span(713, 723, [5, 6])])) == (5, 713)
@@ -117,7 +117,7 @@ test "clashes in a database from the old version stay, and are found" {
 
 const steps_before_blocks_had_a_status = 21
 
-test "licences that ended under an older version are free, found, and can be sold and restored" {
+test "licences that ended before blocks had a status are free, found, and can be sold and restored" {
   cells = json.encode(List.filled_by(each(2, 200), i => i))
   old_rows: List<Sql> = [
     "insert into band_plan values (1, 703, 5, 55)",

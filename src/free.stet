@@ -108,7 +108,7 @@ fn on_raster(whole: Span, band_plan: Plan) -> Span? {
   if low_hz < high_hz { Span { low_hz, high_hz } } else { none }
 }
 
-// ## What's free, in the ticket's words
+// ## What it means for a span to be free
 // These are for claims, and share no code with the above.
 
 spec fn would_do(wish: Wish, band_plan: Plan, used: [Span], offer: Span) -> Bool {

@@ -9,7 +9,7 @@ import server/verbs { Verbs }
 import ./access { Reader }
 import ./block { Hertz }
 import ./free { Wish }
-import ./search { Listed, NoOtherParameters, WantedCells }
+import ./search { KnownParameters, NoOtherParameters, WantedCells }
 import ./span { Span }
 
 pub fn add_routes(edit router: http.Router<Text>) { router.query("GET /free", find_free) }
@@ -19,7 +19,7 @@ type AboveZero = Int where it > 0, "must be above zero"
 // A Bool would accept other words too.
 type TrueOrFalse = Text where it == "true" or it == "false", "must be true or false"
 
-data Asked {
+data FreeQuery {
   low_hz: Hertz,
   high_hz: Hertz,
   cell: WantedCells,
@@ -27,9 +27,9 @@ data Asked {
   paired: TrueOrFalse = "false",
 } where low_hz < high_hz, "must have low_hz below high_hz", not cell.is_empty(), "must have a cell"
 
-Asked is http.Query { null_is_none = false }
+FreeQuery is http.Query { null_is_none = false }
 
-Asked is Listed {
+FreeQuery is KnownParameters {
   parameters = ["low_hz", "high_hz", "cell", "width_hz", "paired"]
 }
 
@@ -38,8 +38,8 @@ data Offers is Json { items: List<Span>, total: Int, next: Text? }
 fn find_free(
   reader: Reader,
   edit tx: Tx,
-  _: NoOtherParameters<Asked>,
-  asked: Asked,
+  _: NoOtherParameters<FreeQuery>,
+  asked: FreeQuery,
   paging: owned.Wanted<100>,
 ) -> Offers {
   band_plan = access.current_plan(edit tx).plan

@@ -81,7 +81,7 @@ const old_rows: [Sql] = [
     """,
 ]
 
-test "the keys of someone who was disabled under an older version are revoked" {
+test "an upgrade revokes leavers' keys from when a disabling left them alone" {
   scenes.with_old_rows(steps_while_keys_outlasted, old_rows, () => {
     for (id, status) in [(amys_old_key, 200), (anns_old_key, 401)] {
       expect scenes.script_sending("key_{id}{id}").get("/blocks").status() == status

@@ -20,7 +20,7 @@ type Age = Int where -1 <= it <= 1
 type Action =
   | file(is_acme: Bool, draft: Draft, year: Small)
   | amend(by: Party, which: Small, draft: Draft, is_stale: Bool)
-  | move(which: Small, shape: Shape)  // An amendment that's keeps the plan.
+  | move(which: Small, shape: Shape)  // An amendment that keeps the plan.
   | surrender(by: Party, which: Small)
   | rule(by: Party, which: Small, status: Small?, year: Small?, holder: Party?, age: Age?)
   | transfer(which: Small)  // To the other operator.
@@ -214,7 +214,7 @@ test "the server agrees with a plain list of licences" (
 ) {
   set_time_limit(10m)
   with_register(people => {
-    // These were filed under the old version, so they may clash.
+    // These may clash, as licences can that were filed before clashes were refused.
     var register = List<Held>()
     for i, shape in first {
       draft = Draft { shape, layout: if i == 0 { :pair } else { :single }, flaw: :sound }

@@ -99,7 +99,7 @@ pub fn file(client: TestClient, blocks: [Sent], expires_on: Str = "2040-01-01") 
   )
 }
 
-// Files as the old version did, which accepted clashes. The blocks are filed in cells that nobody
+// Files as the server did before it refused clashes. The blocks are filed in cells that nobody
 // uses, and then moved behind the server's back.
 pub fn file_unchecked(client: TestClient, blocks: [Sent], expires_on: Str = "2040-01-01") -> Reply {
   far = 1_000_000

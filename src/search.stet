@@ -37,9 +37,9 @@ fn are_in_order(from: Expiry?, to: Expiry?) -> Bool {
 pub Search is http.Query { null_is_none = false }
 
 // A query whose parameters are listed. Those of paging are left out.
-pub trait Listed { const parameters: [Str] }
+pub trait KnownParameters { const parameters: [Str] }
 
-pub Search is Listed {
+pub Search is KnownParameters {
   parameters = [
     "low_hz", "high_hz", "cell", "status", "expires_from", "expires_to", "holder", "licence",
     "clashing", "sort",
@@ -48,9 +48,9 @@ pub Search is Listed {
 
 // A handler that takes this refuses any other parameter. The library would ignore it, so a search
 // with a misspelt condition would find too much.
-pub type NoOtherParameters<Q: Listed> {}
+pub type NoOtherParameters<Q: KnownParameters> {}
 
-pub NoOtherParameters<Q: Listed> is http.Input {
+pub NoOtherParameters<Q: KnownParameters> is http.Input {
   source = :request
   fn read(request: http.Request, _name: Str) -> NoOtherParameters<Q> {
     for sent in url.parse_query(request.target().cut('?').1 else "") {

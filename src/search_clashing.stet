@@ -8,7 +8,7 @@ import ./database
 import ./holding { Status }
 import ./packed { PackedCells }
 import ./sweep
-import ./sweep { Candidate }
+import ./sweep { SweptBlock }
 
 const max_cells_per_sweep = 500_000
 
@@ -72,10 +72,10 @@ fn list_near(reader: Reader, edit tx: Tx, areas: [Extent]) -> List<SizedEntry> {
 }
 
 // The blocks to sweep. Each holder's are on one side.
-data Loaded { blocks: List<Candidate> = [], sides: Map<Text?, Int> = Map() }
+data Loaded { blocks: List<SweptBlock> = [], sides: Map<Text?, Int> = Map() }
 
 fn Loaded.add(edit self, holder: Text?, added: Block, is_asked: Bool) {
-  @blocks.push(Candidate {
+  @blocks.push(SweptBlock {
     side: @sides.get_or_insert(holder, @sides.size),
     is_asked,
     low_hz: added.low_hz,
@@ -110,7 +110,7 @@ fn areas_around(take extents: List<Extent>) -> List<Extent> {
 
 // A statement gives other requests their turns, and keeps Postgres from ending the transaction for
 // being idle.
-fn sweep_with_pauses(edit tx: Tx, take blocks: List<Candidate>) -> List<Bool> {
+fn sweep_with_pauses(edit tx: Tx, take blocks: List<SweptBlock>) -> List<Bool> {
   var paused = Clock.monotonic()
   sweep.clashing(blocks, max_cells_per_sweep, () => {
     if Clock.monotonic() - paused < 10ms { return }

@@ -32,14 +32,14 @@ type Paging = owned.Wanted<100>
 type Name = Text where 1 <= it.char_count() <= 200
 
 data NewOperator is Json { code: Code, name: Name }
-data Listed is Json, Row { code: Id<Operators>, name: Text }
+data ListedOperator is Json, Row { code: Id<Operators>, name: Text }
 
-fn list_operators(staff: Staff<Text>, paging: Paging) -> Page<Listed> {
-  db.page<Listed>(access.operators_for_staff(staff), "code", paging.page())
+fn list_operators(staff: Staff<Text>, paging: Paging) -> Page<ListedOperator> {
+  db.page<ListedOperator>(access.operators_for_staff(staff), "code", paging.page())
 }
 
-fn add_operator(staff: Staff<Text>, edit tx: Tx, new: NewOperator) -> Created<Listed> {
-  added = tx.execute_one<Listed>("""
+fn add_operator(staff: Staff<Text>, edit tx: Tx, new: NewOperator) -> Created<ListedOperator> {
+  added = tx.execute_one<ListedOperator>("""
     insert into {access.operators_for_staff(staff)} (id, code, name)
     values ({access.tenant_id(new.code)}, {new.code}, {new.name})
     on conflict do nothing returning *

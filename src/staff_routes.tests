@@ -105,7 +105,7 @@ test "a new admin can shut the last one out, and not the other way around" {
   })
 }
 
-test "a new admin can disable those that an older version added" {
+test "a new admin can disable those from when all admins had one rank" {
   old_admins: [Sql] = [
     """
       insert into st_member (id, name, login_name, stamp, role)

@@ -5,7 +5,7 @@ import ./block { Cell, Hertz }
 import ./packed { PackedCells }
 
 // Rivals are on different sides. A block that isn't asked about only matters to those that are.
-pub data Candidate { side: Int, is_asked: Bool, low_hz: Hertz, high_hz: Hertz, cells: PackedCells }
+pub data SweptBlock { side: Int, is_asked: Bool, low_hz: Hertz, high_hz: Hertz, cells: PackedCells }
 
 // How high the blocks in one cell go. `side` holds the highest, and `others_hz` is for the rest.
 data Reach { side: Int, high_hz: Hertz, others_hz: Hertz } where others_hz <= high_hz
@@ -34,7 +34,7 @@ fn Reach.of_rivals(self, side: Int) -> Hertz {
 data Edge { hz: Hertz, is_start: Bool, at: Size }
 
 // They're lowest first, and an end comes before a start that it touches.
-fn edges_of(blocks: [Candidate]) -> List<Edge> {
+fn edges_of(blocks: [SweptBlock]) -> List<Edge> {
   var edges = List<Edge>()
   for at, each in blocks {
     edges.push(Edge { hz: each.low_hz, is_start: true, at })
@@ -49,7 +49,7 @@ fn edges_of(blocks: [Candidate]) -> List<Edge> {
 data Sweep { last_cell: Cell, reaches: Map<Cell, Reach> = Map() }
 
 // If that makes over `max_cells`, the higher ones are left to another sweep, to save memory.
-fn Sweep.watch(edit self, asked: Candidate, max_cells: Size) {
+fn Sweep.watch(edit self, asked: SweptBlock, max_cells: Size) {
   last_cell = @last_cell
   asked.cells.each_up_to(last_cell, cell => {
     @reaches[cell] = Reach { side: asked.side, high_hz: 0, others_hz: 0 }
@@ -61,14 +61,14 @@ fn Sweep.watch(edit self, asked: Candidate, max_cells: Size) {
   @last_cell = middle
 }
 
-fn Sweep.add(edit self, added: Candidate) {
+fn Sweep.add(edit self, added: SweptBlock) {
   last_cell = @last_cell
   added.cells.each_up_to(last_cell, cell => {
     if edit @reaches.get(cell) is some(reach) { reach.add(added.side, added.high_hz) }
   })
 }
 
-fn Sweep.clashes(self, asked: Candidate) -> Bool {
+fn Sweep.clashes(self, asked: SweptBlock) -> Bool {
   var found = false
   asked.cells.each_up_to(@last_cell, cell => {
     found =
@@ -84,7 +84,7 @@ const blocks_per_pause = 100
 // are left, and then drops them, so more sweeps don't mean reading a cell more often. `pause` is
 // called between short stretches of work.
 pub fn clashing<E>(
-  take blocks: List<Candidate>,
+  take blocks: List<SweptBlock>,
   max_cells: Size,
   pause: fn() fails E,
 ) -> List<Bool> {

@@ -11,11 +11,11 @@ data Drawn {
 
 type Register = List<Drawn> where it.size <= 12
 
-fn Drawn.candidate(self, first_cell: Cell) -> Candidate {
+fn Drawn.swept(self, first_cell: Cell) -> SweptBlock {
   cells = PackedCells(
     Set.of([first_cell + @cell, first_cell + @other_cell]).keys().sorted().map(n => Cell(n))
   )
-  Candidate {
+  SweptBlock {
     side: @side,
     is_asked: @is_asked,
     low_hz: @low_hz,
@@ -35,7 +35,7 @@ test "sweeps find what comparing every pair does, however few cells each may rem
   max_cells: Small,
 ) {
   first_cell = each(0, Int.max_value() - 5)
-  found = clashing(register.map(drawn => drawn.candidate(first_cell)), max_cells, () => {})
+  found = clashing(register.map(drawn => drawn.swept(first_cell)), max_cells, () => {})
   expect found
     == register.map(drawn => drawn.is_asked and register.any(other => is_clash(drawn, other)))
 }
