@@ -5,7 +5,14 @@ import server/http { Anyone, NoLimit, Request, Response, SignedIn }
 import server/members
 import server/verbs { Verbs }
 import ./database { accounts }
+import ./intake { SpecialPath }
 import ./turns
+
+// These two call `turns.to_end_access`, so they mustn't wait for an ordinary turn first.
+pub const special_paths: List<SpecialPath> = [
+  SpecialPath { path: "/logout", intake: :left_to_handler },
+  SpecialPath { path: "/password", intake: :left_to_handler },
+]
 
 pub fn add_routes(edit router: http.Router<Text>) {
   router.write("POST /logout", log_out)

@@ -9,8 +9,11 @@ import server/verbs { Verbs }
 import ./access { Reader }
 import ./block { Hertz }
 import ./free { Wish }
+import ./intake { SpecialPath }
 import ./search { KnownParameters, NoOtherParameters, WantedCells }
 import ./span { Span }
+
+pub const special_paths: List<SpecialPath> = [SpecialPath { path: "/free", intake: :search }]
 
 pub fn add_routes(edit router: http.Router<Text>) { router.query("GET /free", find_free) }
 

@@ -13,6 +13,14 @@ import server/owned
 import server/verbs { Verbs }
 import ./access { Operator, Revoker }
 import ./database { accounts }
+import ./intake { SpecialPath }
+
+// These handlers can't take their own turns, as a logout's does, because a change already holds a
+// connection when its handler begins.
+pub const special_paths: List<SpecialPath> = [
+  SpecialPath { path: "/keys/:id", intake: :revocation },
+  SpecialPath { path: "/operators/:code/keys/:id", intake: :revocation },
+]
 
 pub fn add_routes(edit router: http.Router<Text>) {
   router.read("GET /keys", list_keys)

@@ -15,13 +15,13 @@ import ./account_routes
 import ./database
 import ./failures
 import ./free_routes
+import ./intake
 import ./key_routes
 import ./licence_routes
 import ./plan_routes
 import ./register
 import ./search_routes
 import ./staff_routes
-import ./turns { TakingTurns, max_body }
 
 // Only these send writes of their own to the database. Licences and blocks are left to the first,
 // where their rules are proved.
@@ -48,12 +48,17 @@ fn add_routes(edit router: http.Router<Text>) {
   router.health("/healthz", () => true)
 }
 
+const special_paths: List<intake.SpecialPath> = account_routes.special_paths
+  + key_routes.special_paths
+  + search_routes.special_paths
+  + free_routes.special_paths
+
 // HOSTS lists the names that the server answers to, and DATABASE_URL names the database. Each
 // admin comes from ADMIN_NAME and ADMIN_PASSWORD.
 fn main() {
   host = settings.host("HOST") else "127.0.0.1"
   port = settings.port("PORT") else 8080
-  http_config = http.Config { max_body, staff_role: access.staff_rank }
+  http_config = http.Config { max_body: intake.max_body, staff_role: access.staff_rank }
 
   // Check the settings first, since a migration can't be undone.
   http_config.validate(host)
@@ -76,7 +81,7 @@ fn main() {
           access.sign_in,
           failures.reply_to,
           add_routes,
-          order: TakingTurns {},
+          order: intake.ByPath { special_paths },
         )
       }
     })

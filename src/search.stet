@@ -36,6 +36,9 @@ fn are_in_order(from: Expiry?, to: Expiry?) -> Bool {
 // An empty value isn't taken for one that was left out, which would find too much.
 pub Search is http.Query { null_is_none = false }
 
+// ## Refusing conditions that would be ignored
+// These are for `GET /free` too.
+
 // A query whose parameters are listed. Those of paging are left out.
 pub trait KnownParameters { const parameters: [Str] }
 
@@ -62,6 +65,16 @@ pub NoOtherParameters<Q: KnownParameters> is http.Input {
     NoOtherParameters<Q> {}
   }
 }
+
+// A GET's handler can't see its body, so this is called before it, for a path whose intake is
+// `:search`.
+pub fn refuse_body(edit arrived: http.Arrived<Text>, steps: http.OrderSteps<Text>) {
+  arrived.read_body(steps, 0) catch error.Error { status: 413, .. } {
+    fail error.bad_request("A search can't have a body. Send its conditions in the query.")
+  }
+}
+
+// ## The filter and the order
 
 // Returns every condition but `cell` and `clashing`, because a filter can't look into an array, or
 // at other blocks.

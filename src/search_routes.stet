@@ -11,9 +11,12 @@ import server/verbs { Verbs }
 import ./access { Entry, Reader }
 import ./block { Cells, Hertz, Link }
 import ./holding { Expiry, Status }
+import ./intake { SpecialPath }
 import ./search { NoOtherParameters, Search }
 import ./search_cells
 import ./search_clashing
+
+pub const special_paths: List<SpecialPath> = [SpecialPath { path: "/blocks", intake: :search }]
 
 pub fn add_routes(edit router: http.Router<Text>) {
   // A search for clashes may keep all of the register's cells.
