@@ -110,7 +110,7 @@ fn bolt_cannot_tell(
 test "a rival can't tell a block's holder, expiry or pairing" {
   set_time_limit(15m)
   bolt_cannot_tell(
-    (people, _) => scenes.file_unchecked(people.acme, scenes.pair(703, 758), "2020-01-01"),
+    (people, _) => scenes.file_unchecked(people.acme, scenes.pair(703, 713), "2020-01-01"),
     (_, cora) => scenes.file_unchecked(cora, [span(703, 713), span(758, 768)], "2050-01-01"),
   )
 }
@@ -242,8 +242,8 @@ fn set_up_operator(name: Str) -> Customer {
   cells: List<Int> = [access_test.names.find(name) else panic("the test chooses the names")]
   single = scenes.file(person, [span(703, 708, cells)])
   expect scenes.amend(person, single, [span(713, 718, cells)]).status() == 200
-  paired = scenes.file(script, scenes.pair_in(703, 713, cells))
-  expect scenes.amend(script, paired, scenes.pair_in(708, 718, cells)).status() == 200
+  paired = scenes.file(script, scenes.pair(703, 713, cells))
+  expect scenes.amend(script, paired, scenes.pair(708, 718, cells)).status() == 200
   send_searches(person, cells[0])
   _ = scenes.add_account(admin, "clerk-for-{name}", none)
   Customer {

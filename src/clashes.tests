@@ -5,19 +5,9 @@ import tasks
 import server/scenarios { Reply, TestClient, wait }
 import server/test_db
 import ./block
-import ./scenes { amend, file, pair_in, path_of, span, surrender, with_rivals }
+import ./scenes { amend, file, pair, path_of, span, surrender, taken, with_rivals }
 
 with scenarios
-
-// Returns the cell and the frequency of a refusal, which says nothing else of the rival.
-fn taken(reply: Reply) -> (Int, Int) {
-  (cell, hz) = (reply.int_at("taken.cell"), reply.int_at("taken.hz"))
-  expect reply.status() == 409
-  expect reply.body
-    == `{"error":"A rival holds some of that spectrum.","code":"occupied","taken":`
-      + "\{\"cell\":{cell},\"hz\":{hz}}}"
-  (cell, hz)
-}
 
 // Returns the low edge and the holder of each block that clashes.
 fn clashing(client: TestClient, query: Str = "") -> List<(Int, Text)> {
@@ -40,15 +30,15 @@ test "a filing over a rival's block is refused, and one beside it or over its ow
 
 test "a downlink or an amendment can clash too, and other refusals come first" {
   with_rivals(given => {
-    expect taken(file(given.acme, pair_in(718, 723, [7]))) == (7, 773)
+    expect taken(file(given.acme, pair(718, 723, [7]))) == (7, 773)
 
     wider = [span(698, 728, [6])]
-    expect taken(amend(given.bolt, given.u, wider)) == (6, 703)
-    expect given.bolt.get(path_of(given.u)).body == given.u.body
+    expect taken(amend(given.bolt, given.q, wider)) == (6, 703)
+    expect given.bolt.get(path_of(given.q)).body == given.q.body
 
     stale = json.object().put("revision", 2).put("blocks", wider).finish()
-    expect given.bolt.put("{path_of(given.u)}/blocks", stale).text_at("code") == "stale_revision"
-    expect amend(given.bolt, given.u, pair_in(703, 708, [6])).text_at("code") == "pairing_changed"
+    expect given.bolt.put("{path_of(given.q)}/blocks", stale).text_at("code") == "stale_revision"
+    expect amend(given.bolt, given.q, pair(703, 708, [6])).text_at("code") == "pairing_changed"
   })
 }
 
@@ -248,7 +238,7 @@ test "of rivals who race for the same spectrum, exactly one gets it" {
     }))
 
     refused = replies.filter(reply => reply.status() >= 300)
-    expect refused.map(reply => taken(reply)) == [(100, 803), (100, 803)]
+    expect refused.size == 2 and refused.all(reply => taken(reply) == (100, 803))
     expect given.admin.get("/blocks?cell=100&high_hz=900&status=active").int_at("total") == 1
   })
 }

@@ -1,7 +1,7 @@
 import random
 import server/scenarios { Reply, TestClient, anonymous }
 import ./model
-import ./scenes { file, pair_in, surrender, with_rivals }
+import ./scenes { file, pair, surrender, with_rivals }
 
 with scenarios
 
@@ -30,7 +30,7 @@ test "everyone who can search is offered the same free spans" {
     }
 
     expect free_in(given.cora, "cell=9") == [(703, 733)]
-    expect surrender(given.bolt, given.u).status() == 200
+    expect surrender(given.bolt, given.q).status() == 200
     expect free_in(given.cora, "cell=6&cell=7&paired=false") == [(713, 733)]
   })
 }
@@ -52,7 +52,7 @@ test "free spans come a page at a time, and none is skipped if it grows meanwhil
     expect pages.map(page => spans_in(page)) == [[(713, 723)], [(728, 733)]]
     expect pages.all(page => page.int_at("total") == 2)
 
-    expect surrender(given.bolt, given.u).status() == 200
+    expect surrender(given.bolt, given.q).status() == 200
     expect spans_in(given.cora.get("{path}&after={pages[0].text_at("next")}")) == [(713, 733)]
 
     of_a_search = given.cora.get("/blocks?limit=1").text_at("next")
@@ -65,7 +65,7 @@ test "an uplink is offered only if its downlink is free too" {
     query = "cell=6&cell=7&paired=true"
     expect free_in(given.cora, query) == [(713, 718), (728, 733)]
     expect free_in(given.cora, "{query}&width_hz=10").is_empty()
-    expect file(given.cora, pair_in(713, 718, [6, 7])).status() == 201
+    expect file(given.cora, pair(713, 718, [6, 7])).status() == 201
     expect free_in(given.cora, query) == [(728, 733)]
 
     wide = given.cora.get("/free?low_hz=700&high_hz=900&cell=9&paired=true&width_hz=55")
@@ -133,13 +133,13 @@ test "generated requests are offered what a plain list leaves free" {
 test "nothing is offered before there's a plan" {
   scenes.with_server(() => {
     reply = scenes.signed_in("admin").get("/free?low_hz=700&high_hz=735&cell=6")
-    expect reply.status() == 409 and reply.text_at("code") == "no_plan"
+    expect scenes.is_refused(reply, 409, "no_plan")
   })
 }
 
 // A pair from 703 to 713, whose two blocks are in different cells.
 fn split_pair(uplink_cell: Int, downlink_cell: Int) -> List<scenes.Sent> {
-  [pair_in(703, 713, [uplink_cell])[0], pair_in(703, 713, [downlink_cell])[1]]
+  [pair(703, 713, [uplink_cell])[0], pair(703, 713, [downlink_cell])[1]]
 }
 
 test "each block of a pair occupies only its own cells" {

@@ -44,7 +44,7 @@ test "disabling someone revokes their keys, and leaves colleagues' keys and the 
     for script in [script_with(given.a1), script_with(given.a2)] {
       expect script.get("/blocks").status() == 401
       expect scenes.file(script, [span(713, 718)]).status() == 401
-      expect script.post("{path_of(given.licence)}/surrender", "").status() == 401
+      expect scenes.surrender(script, given.licence).status() == 401
     }
 
     expect script_with(given.m1).get("/blocks").status() == 200
@@ -101,8 +101,8 @@ test "a key outlasts its maker's password, and doesn't expire" {
     wait(day * 800)
     start([])
 
-    path = path_of(scenes.file(script, [span(703, 708)]))
-    expect script.post("{path}/surrender", "").text_at("status") == "surrendered"
+    filed = scenes.file(script, [span(703, 708)])
+    expect scenes.surrender(script, filed).text_at("status") == "surrendered"
   })
 }
 
@@ -167,7 +167,7 @@ test "an operator may have 1,000 keys, whoever made them" {
     }
 
     refused = scenes.add_key(given.amy, password_of("amy"))
-    expect refused.status() == 409 and refused.text_at("code") == "too_many_keys"
+    expect scenes.is_refused(refused, 409, "too_many_keys")
     expect scenes.add_key(given.bob, password_of("bolt")).status() == 201
 
     expect given.ann.delete("/keys/{given.a1.text_at("id")}").status() == 204
@@ -211,7 +211,7 @@ test "however a busy caller's access is ended, that doesn't deadlock with its wr
         :disable_account => disable_maker(people.admin, key)
       }
       2 => scenes.amend(busy, to_amend, [span(713, 718)])
-      else => busy.post("{path_of(to_surrender)}/surrender", "")
+      else => scenes.surrender(busy, to_surrender)
     }))
 
     expect not since.was_logged("deadlock")

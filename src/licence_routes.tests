@@ -2,13 +2,9 @@ import sql
 import tasks
 import server/scenarios { Reply, anonymous }
 import server/test_db
-import ./scenes { pair, path_of, signed_in, span, with_register, with_server }
+import ./scenes { is_refused, pair, path_of, signed_in, span, with_register, with_server }
 
 with scenarios
-
-fn is_refused(reply: Reply, status: Int, code: Str) -> Bool {
-  reply.status() == status and reply.text_at("code") == code
-}
 
 fn count_rows(select: Sql) -> Int { test_db.rows(select).size }
 
@@ -19,7 +15,7 @@ test "an operator files a licence, and nobody else can" {
     expect filed.text_at("status") == "active" and filed.text_at("expires_on") == "2040-01-01"
     expect filed.json_at("blocks.0")
       == `{"link":"unpaired","low_hz":703,"high_hz":708,"cells":[2,9]}`
-    expect scenes.file(people.bolt, pair(723, 778)).int_at("blocks.size") == 2
+    expect scenes.file(people.bolt, pair(723, 733)).int_at("blocks.size") == 2
 
     expect scenes.file(people.admin, [span(703, 708)]).status() == 403
     expect scenes.file(anonymous(), [span(703, 708)]).status() == 401
@@ -30,8 +26,8 @@ test "a filing that breaks the plan is refused, and nothing of it is saved" {
   with_register(people => {
     expect is_refused(scenes.file(people.acme, []), 422, "no_blocks")
     expect is_refused(scenes.file(people.acme, [span(703, 708), span(713, 719)]), 422, "off_raster")
-    expect is_refused(scenes.file(people.acme, pair(703, 763)), 422, "wrong_duplex_gap")
-    expect is_refused(scenes.file(people.acme, pair(703, 758)[..1]), 422, "not_a_pair")
+    expect is_refused(scenes.file(people.acme, pair(703, 713, gap_hz: 60)), 422, "wrong_duplex_gap")
+    expect is_refused(scenes.file(people.acme, pair(703, 713)[..1]), 422, "not_a_pair")
     for malformed in [span(708, 708), span(708, 703), span(-2, 703), span(703, 708, [])] {
       expect scenes.file(people.acme, [malformed]).status() == 400
     }
@@ -67,15 +63,15 @@ test "if a filing races a plan that would refuse it, only one is saved" {
 test "a retry doesn't file twice, even if a reply is lost" {
   with_register(people => {
     acme = people.acme.with_header("idempotency-key", "k")
-    _ = simulate(only: [:lost_reply], () => scenes.file(acme, pair(703, 758)))
-    expect scenes.file(acme, pair(703, 758)).status() == 201
+    _ = simulate(only: [:lost_reply], () => scenes.file(acme, pair(703, 713)))
+    expect scenes.file(acme, pair(703, 713)).status() == 201
     expect count_rows("select id from licence") == 1 and count_rows("select id from block") == 2
   })
 }
 
 test "a licence is shown to its holder and to staff, and to a rival it doesn't exist" {
   with_register(people => {
-    filed = scenes.file(people.acme, pair(703, 758))
+    filed = scenes.file(people.acme, pair(703, 713))
     path = path_of(filed)
     expect people.acme.get(path).body == filed.body and people.admin.get(path).body == filed.body
     expect people.bolt.get(path).status() == 404
@@ -85,14 +81,18 @@ test "a licence is shown to its holder and to staff, and to a rival it doesn't e
 
 test "a pair moves as a whole, or not at all" {
   with_register(people => {
-    filed = scenes.file(people.acme, pair(703, 758))
-    expect is_refused(scenes.amend(people.acme, filed, pair(708, 758)), 422, "wrong_duplex_gap")
-    expect is_refused(scenes.amend(people.acme, filed, pair(704, 759)), 422, "off_raster")
+    filed = scenes.file(people.acme, pair(703, 713))
+    expect is_refused(
+      scenes.amend(people.acme, filed, pair(708, 718, gap_hz: 50)),
+      422,
+      "wrong_duplex_gap",
+    )
+    expect is_refused(scenes.amend(people.acme, filed, pair(704, 714)), 422, "off_raster")
     expect is_refused(scenes.amend(people.acme, filed, []), 422, "no_blocks")
     expect is_refused(scenes.amend(people.acme, filed, [span(703, 713)]), 422, "pairing_changed")
     expect people.acme.get(path_of(filed)).body == filed.body
 
-    moved = scenes.amend(people.acme, filed, pair(708, 763))
+    moved = scenes.amend(people.acme, filed, pair(708, 718))
     expect moved.int_at("revision") == 2 and moved.int_at("blocks.size") == 2
     expect moved.int_at("blocks.0.low_hz") == 708 and moved.int_at("blocks.1.low_hz") == 763
   })
@@ -114,22 +114,22 @@ test "only its holder amends or surrenders a licence, and only while it's active
     filed = scenes.file(people.acme, [span(703, 708)])
     for (other, status) in [(people.bolt, 404), (people.admin, 403)] {
       expect scenes.amend(other, filed, [span(713, 718)]).status() == status
-      expect other.post("{path_of(filed)}/surrender", "").status() == status
+      expect scenes.surrender(other, filed).status() == status
     }
 
     expect people.acme.get(path_of(filed)).body == filed.body
-    ended = people.acme.post("{path_of(filed)}/surrender", "")
+    ended = scenes.surrender(people.acme, filed)
     expect ended.text_at("status") == "surrendered"
     expect is_refused(scenes.amend(people.acme, ended, [span(713, 718)]), 409, "not_active")
-    expect is_refused(people.acme.post("{path_of(filed)}/surrender", ""), 409, "not_active")
+    expect is_refused(scenes.surrender(people.acme, filed), 409, "not_active")
   })
 }
 
 test "of three amendments sent at once, exactly one is saved" {
   with_register(people => {
-    filed = scenes.file(people.acme, pair(703, 758))
+    filed = scenes.file(people.acme, pair(703, 713))
     replies = simulate(only: [], () => tasks.map_index(3, i => {
-      scenes.amend(people.acme, filed, pair(708 + 5 * i, 763 + 5 * i))
+      scenes.amend(people.acme, filed, pair(708 + 5 * i, 718 + 5 * i))
     }))
 
     [saved] = replies.filter(reply => reply.status() == 200) else panic("not exactly one was saved")

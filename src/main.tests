@@ -81,8 +81,7 @@ fn holder_refusal(held: Held, by: Party) -> Int? {
 // Expects a change that has no other fault to be refused exactly if it would make a clash.
 fn is_saved(reply: Reply, status: Int, register: [Held], changed: Held) -> Bool {
   if model.first_clash(register, changed) is some(place) {
-    expect reply.status() == 409 and reply.text_at("code") == "occupied"
-    expect (reply.int_at("taken.cell"), reply.int_at("taken.hz")) == place
+    expect scenes.taken(reply) == place
     return false
   }
 
@@ -155,7 +154,7 @@ fn take_action(people: Register, edit register: List<Held>, action: Action) {
     }
     :surrender(party, which) => {
       edit held = register[which % count]
-      reply = client_of(people, party).post("/licences/{held.number}/surrender", "")
+      reply = scenes.surrender_number(client_of(people, party), held.number)
       expect reply.status() == (holder_refusal(held, party) else 200)
       if reply.status() != 200 { return }
 
@@ -189,7 +188,7 @@ fn take_action(people: Register, edit register: List<Held>, action: Action) {
       } else if holder is some(:staff) {
         expect reply.status() == 400 and reply.text_at("field") == "holder"
       } else if age is some(behind) and behind != 0 {
-        expect reply.status() == 409 and reply.text_at("code") == "stale_revision"
+        expect scenes.is_refused(reply, 409, "stale_revision")
       } else if is_saved(reply, 200, register, ruled) {
         register[which % count] = ruled
       }

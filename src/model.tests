@@ -305,10 +305,10 @@ data FreePage is Json { items: List<FreeSpan>, total: Int, next: Text? }
 // of its own, so a page that repeats one can't make up for a page that skips another.
 pub fn fill(people: scenes.Register) -> List<Held> {
   filings: List<(Party, List<Sent>, Text, Text)> = [
-    (:acme, scenes.pair(703, 758), "2027-01-01", "active"),
+    (:acme, scenes.pair(703, 713), "2027-01-01", "active"),
     (:bolt, [scenes.span(703, 713), scenes.span(708, 713)], "2028-01-01", "active"),
     (:acme, [scenes.span(713, 718), scenes.span(703, 723)], "2028-01-01", "active"),
-    (:bolt, scenes.pair(708, 763), "2026-01-01", "active"),
+    (:bolt, scenes.pair(708, 718), "2026-01-01", "active"),
     (:acme, [scenes.span(708, 713)], "2026-01-01", "revoked"),
     (:bolt, [scenes.span(713, 723)], "2029-01-01", "expired"),
     (:bolt, [scenes.span(698, 703)], "2028-01-01", "surrendered"),

@@ -35,6 +35,8 @@ pub fn hold(lock: Sql, how_long: Duration) {
   }
 }
 
+// ## People
+
 pub fn password_of(name: Str) -> Text { "the password of {name}" }
 
 pub fn try_login(name: Str, password: Str) -> Reply {
@@ -77,6 +79,8 @@ pub fn with_register(scene: fn(Register)) {
   })
 }
 
+// ## Licences
+
 // A block as a client sends it, which needn't be valid.
 pub data Sent is json.Json { link: Text = "unpaired", low_hz: Int, high_hz: Int, cells: List<Int> }
 
@@ -84,11 +88,11 @@ pub fn span(low_hz: Int, high_hz: Int, take cells: List<Int> = [1]) -> Sent {
   Sent { low_hz, high_hz, cells }
 }
 
-// A pair that's 10 wide, with its edges at `uplink_hz` and `downlink_hz`.
-pub fn pair(uplink_hz: Int, downlink_hz: Int) -> List<Sent> {
+// An uplink, and the downlink that's `gap_hz` above it. The sample plan's gap is 55.
+pub fn pair(low_hz: Int, high_hz: Int, cells: List<Int> = [1], gap_hz: Int = 55) -> List<Sent> {
   [
-    Sent { ..span(uplink_hz, uplink_hz + 10), link: "uplink" },
-    Sent { ..span(downlink_hz, downlink_hz + 10), link: "downlink" },
+    Sent { link: "uplink", low_hz, high_hz, cells },
+    Sent { link: "downlink", low_hz: low_hz + gap_hz, high_hz: high_hz + gap_hz, cells },
   ]
 }
 
@@ -126,6 +130,34 @@ pub fn amend(client: TestClient, seen: Reply, blocks: [Sent]) -> Reply {
   client.put("{path_of(seen)}/blocks", body.finish())
 }
 
+pub fn surrender(client: TestClient, licence: Reply) -> Reply {
+  surrender_number(client, licence.text_at("number"))
+}
+
+pub fn surrender_number(client: TestClient, number: Str) -> Reply {
+  client.post("/licences/{number}/surrender", "")
+}
+
+pub fn transfer(staff: TestClient, licence: Reply, buyer: Str) -> Reply {
+  staff.patch(path_of(licence), json.object().put("holder", buyer).finish())
+}
+
+// ## Replies
+
+pub fn is_refused(reply: Reply, status: Int, code: Str) -> Bool {
+  reply.status() == status and reply.text_at("code") == code
+}
+
+// If the reply refuses a clash, returns its cell and frequency. It mustn't say anything else.
+pub fn taken(reply: Reply) -> (Int, Int)? {
+  if not is_refused(reply, 409, "occupied") { return none }
+  (cell, hz) = (reply.int_at("taken.cell"), reply.int_at("taken.hz"))
+  expect reply.body
+    == `{"error":"A rival holds some of that spectrum.","code":"occupied","taken":`
+      + "\{\"cell\":{cell},\"hz\":{hz}}}"
+  (cell, hz)
+}
+
 // Returns each page of a search, by following `next` to the end.
 pub fn all_pages(client: TestClient, path: Str) -> List<Reply> {
   var pages: List<Reply> = [client.get(path)]
@@ -136,6 +168,13 @@ pub fn all_pages(client: TestClient, path: Str) -> List<Reply> {
     pages.push(client.get("{path}&after={next}"))
   }
 }
+
+// Returns the id of each item on a page.
+pub fn ids_in(page: Reply) -> List<Text> {
+  List.filled_by(page.int_at("items.size"), i => page.text_at("items.{i}.id"))
+}
+
+// ## Keys
 
 pub fn add_key(person: TestClient, password: Str) -> Reply {
   person.post(
@@ -153,11 +192,6 @@ pub fn script_sending(secret: Str) -> TestClient {
 // Disables whoever made the key.
 pub fn disable_maker(staff: TestClient, key: Reply) -> Reply {
   staff.post("/accounts/{key.text_at("creator")}/disable", "")
-}
-
-// Returns the id of each item on a page.
-pub fn ids_in(page: Reply) -> List<Text> {
-  List.filled_by(page.int_at("items.size"), i => page.text_at("items.{i}.id"))
 }
 
 // Ann and Amy work for Acme, and Bob for Bolt. Each key is named after its maker. Acme has a block
@@ -193,45 +227,45 @@ pub fn with_keys(scene: fn(Keyed)) {
   })
 }
 
-// Acme holds the pair P in cells 5 and 6. Bolt holds U in cell 6, and V in cell 7. Cora holds
-// nothing.
+// ## Three operators
+
+// Acme holds the pair P, from 703 to 713 in cells 5 and 6. Q is from 723 to 728 in cell 6. Cora
+// holds nothing.
 pub data Rivals {
   admin: TestClient,
   acme: TestClient,
   bolt: TestClient,
   cora: TestClient,
   p: Reply,
-  u: Reply,
-  v: Reply,
+  q: Reply,
 }
 
+fn add_rivals(people: Register, holder_of_q: TestClient) -> Rivals {
+  Register { admin, acme, bolt } = people
+  Rivals {
+    admin,
+    acme,
+    bolt,
+    cora: add_operator(admin, "cora"),
+    p: file(acme, pair(703, 713, [5, 6])),
+    q: file(holder_of_q, [span(723, 728, [6])]),
+  }
+}
+
+// Bolt holds Q, and a block in cell 7.
 pub fn with_rivals(scene: fn(Rivals)) {
   with_register(people => {
-    Register { admin, acme, bolt } = people
-    scene(Rivals {
-      admin,
-      acme,
-      bolt,
-      cora: add_operator(admin, "cora"),
-      p: file(acme, pair_in(703, 713, [5, 6])),
-      u: file(bolt, [span(723, 728, [6])]),
-      v: file(bolt, [span(773, 778, [7])]),
-    })
+    rivals = add_rivals(people, holder_of_q: people.bolt)
+    expect file(people.bolt, [span(773, 778, [7])]).status() == 201
+    scene(rivals)
   })
 }
 
-// An uplink, and its downlink under the sample plan.
-pub fn pair_in(low_hz: Int, high_hz: Int, cells: List<Int>) -> List<Sent> {
-  [
-    Sent { link: "uplink", low_hz, high_hz, cells },
-    Sent { link: "downlink", low_hz: low_hz + 55, high_hz: high_hz + 55, cells },
-  ]
+// Acme holds Q too, and Bolt holds nothing.
+pub fn with_seller(scene: fn(Rivals)) {
+  with_register(people => scene(add_rivals(people, holder_of_q: people.acme)))
 }
 
-pub fn surrender(client: TestClient, licence: Reply) -> Reply {
-  client.post("{path_of(licence)}/surrender", "")
-}
-
-pub fn transfer(staff: TestClient, licence: Reply, buyer: Str) -> Reply {
-  staff.patch(path_of(licence), json.object().put("holder", buyer).finish())
+pub fn Rivals.is_unchanged(self, licence: Reply) -> Bool {
+  @admin.get(path_of(licence)).body == licence.body
 }

@@ -77,7 +77,7 @@ test "wide blocks are found as narrow ones are, wherever their cell is in the li
 
 test "a rival sees a span and its cells, and the holder and staff see it all" {
   with_register(people => {
-    number = scenes.file(people.acme, pair(703, 758)).text_at("number")
+    number = scenes.file(people.acme, pair(703, 713)).text_at("number")
     occupied = `{"low_hz":703,"high_hz":713,"cells":[1]`
     expect people.bolt.get("/blocks").json_at("items.0") == occupied + "}"
 

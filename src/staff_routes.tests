@@ -1,7 +1,7 @@
 import sql
 import tasks
 import server/scenarios { Reply, TestClient }
-import ./scenes { signed_in, with_server }
+import ./scenes { is_refused, signed_in, with_server }
 
 with scenarios
 
@@ -79,13 +79,9 @@ fn path_to_disable(staff: TestClient, name: Str) -> Text {
 
 fn disable(staff: TestClient, name: Str) -> Reply { staff.post(path_to_disable(staff, name), "") }
 
-fn is_forbidden(reply: Reply, code: Str) -> Bool {
-  reply.status() == 403 and reply.text_at("code") == code
-}
-
 fn is_shut_out(client: TestClient) -> Bool {
   client.get("/accounts").status() == 401
-    and is_forbidden(scenes.try_login(client.name, scenes.password_of(client.name)), "shut_out")
+    and is_refused(scenes.try_login(client.name, scenes.password_of(client.name)), 403, "shut_out")
 }
 
 test "a new admin can shut the last one out, and not the other way around" {
@@ -93,14 +89,14 @@ test "a new admin can shut the last one out, and not the other way around" {
     admin = signed_in("admin")
     restart_with_admin("second")
     second = signed_in("second")
-    expect is_forbidden(disable(admin, "second"), "outranked")
+    expect is_refused(disable(admin, "second"), 403, "outranked")
     expect disable(second, "admin").status() == 204 and is_shut_out(admin)
 
     restart_with_admin("admin")
     expect is_shut_out(admin)
 
     restart_with_admin("third")
-    expect is_forbidden(disable(second, "third"), "outranked")
+    expect is_refused(disable(second, "third"), 403, "outranked")
     expect disable(signed_in("third"), "second").status() == 204 and is_shut_out(second)
   })
 }
@@ -148,7 +144,7 @@ test "after any history, admins outrank those before them, and a new one can shu
             expect reply.status() == 204
             disabled.add(whom)
           } else {
-            expect is_forbidden(reply, "outranked")
+            expect is_refused(reply, 403, "outranked")
           }
         }
       }

@@ -3,53 +3,21 @@ import json
 import sql
 import tasks
 import server/db
-import server/scenarios { Reply, TestClient, wait }
+import server/scenarios { Reply, wait }
 import server/test_db
-import ./scenes { amend, file, pair_in, path_of, span, surrender, transfer }
+import ./scenes {
+  Rivals, amend, file, is_refused, pair, path_of, span, surrender, taken, transfer, with_seller,
+}
 
 with scenarios
-
-// Acme holds the pair P in cells 5 and 6, and Q in cell 6. Bolt and Cora hold nothing.
-data Market {
-  admin: TestClient,
-  acme: TestClient,
-  bolt: TestClient,
-  cora: TestClient,
-  p: Reply,
-  q: Reply,
-}
-
-fn with_market(scene: fn(Market)) {
-  scenes.with_register(people => {
-    scenes.Register { admin, acme, bolt } = people
-    scene(Market {
-      admin,
-      acme,
-      bolt,
-      cora: scenes.add_operator(admin, "cora"),
-      p: file(acme, pair_in(703, 713, [5, 6])),
-      q: file(acme, [span(723, 728, [6])]),
-    })
-  })
-}
 
 fn state_of(licence: Reply) -> (Text, Text, Int) {
   expect licence.status() == 200
   (licence.text_at("holder"), licence.text_at("status"), licence.int_at("revision"))
 }
 
-fn is_occupied(reply: Reply, cell: Int, hz: Int) -> Bool {
-  reply.status() == 409
-    and reply.text_at("code") == "occupied"
-    and (reply.int_at("taken.cell"), reply.int_at("taken.hz")) == (cell, hz)
-}
-
-fn Market.is_unchanged(self, licence: Reply) -> Bool {
-  @admin.get(path_of(licence)).body == licence.body
-}
-
 test "a transfer gives the buyer the whole licence, and to the seller it no longer exists" {
-  with_market(given => {
+  with_seller(given => {
     sold = transfer(given.admin, given.p, "bolt")
     expect state_of(sold) == ("bolt", "active", 2)
     for field in ["number", "blocks", "expires_on"] {
@@ -59,16 +27,16 @@ test "a transfer gives the buyer the whole licence, and to the seller it no long
     script = scenes.script_with(scenes.add_key(given.bolt, scenes.password_of("bolt")))
     expect script.get(path_of(sold)).body == sold.body
     expect given.acme.get(path_of(sold)).status() == 404
-    expect amend(given.acme, sold, pair_in(703, 708, [5, 6])).status() == 404
+    expect amend(given.acme, sold, pair(703, 708, [5, 6])).status() == 404
     expect surrender(given.acme, sold).status() == 404
     expect given.acme.get(path_of(given.q)).body == given.q.body
-    expect is_occupied(file(given.acme, [span(703, 708, [5])]), 5, 703)
+    expect taken(file(given.acme, [span(703, 708, [5])])) == (5, 703)
     expect state_of(surrender(script, sold)) == ("bolt", "surrendered", 3)
   })
 }
 
 test "after a transfer, searches show the buyer's blocks, and nothing more is free" {
-  with_market(given => {
+  with_seller(given => {
     free = "/free?low_hz=700&high_hz=735&cell=6"
     offers = `[{"low_hz":713,"high_hz":723},{"low_hz":728,"high_hz":733}]`
     expect given.acme.get(free).json_at("items") == offers
@@ -102,11 +70,10 @@ test "after a transfer, searches show the buyer's blocks, and nothing more is fr
 }
 
 test "the buyer amends a licence from its new revision, and it can be transferred back" {
-  with_market(given => {
+  with_seller(given => {
     sold = transfer(given.admin, given.p, "bolt")
-    narrower = pair_in(703, 708, [5, 6])
-    stale = amend(given.bolt, given.p, narrower)
-    expect stale.status() == 409 and stale.text_at("code") == "stale_revision"
+    narrower = pair(703, 708, [5, 6])
+    expect is_refused(amend(given.bolt, given.p, narrower), 409, "stale_revision")
     expect state_of(amend(given.bolt, sold, narrower)) == ("bolt", "active", 3)
 
     expect transfer(given.admin, sold, "acme").status() == 200
@@ -118,7 +85,7 @@ test "the buyer amends a licence from its new revision, and it can be transferre
 }
 
 test "a transfer may come with an expiry, and its holder has to be an operator's code" {
-  with_market(given => {
+  with_seller(given => {
     path = path_of(given.q)
     sold = given.admin.patch(path, `{"holder":"bolt","expires_on":"2045-01-01"}`)
     expect state_of(sold) == ("bolt", "active", 2) and sold.text_at("expires_on") == "2045-01-01"
@@ -136,7 +103,7 @@ test "a transfer may come with an expiry, and its holder has to be an operator's
 }
 
 test "an ended licence can be transferred, and stays ended unless it's restored" {
-  with_market(given => {
+  with_seller(given => {
     ended = surrender(given.acme, given.q)
     expect state_of(transfer(given.admin, ended, "cora")) == ("cora", "surrendered", 3)
     expect given.cora.get("/blocks?status=surrendered").int_at("total") == 1
@@ -148,7 +115,7 @@ test "an ended licence can be transferred, and stays ended unless it's restored"
 }
 
 test "only staff transfer a licence, and only one that exists" {
-  with_market(given => {
+  with_seller(given => {
     for client in [given.acme, given.bolt] {
       expect transfer(client, given.p, "bolt").status() == 403
     }
@@ -159,7 +126,7 @@ test "only staff transfer a licence, and only one that exists" {
 }
 
 test "a repeat doesn't transfer again, or show the seller what it has sold" {
-  with_market(given => {
+  with_seller(given => {
     (acme, admin) = (
       given.acme.with_header("idempotency-key", "k"),
       given.admin.with_header("idempotency-key", "k"),
@@ -169,18 +136,14 @@ test "a repeat doesn't transfer again, or show the seller what it has sold" {
     expect state_of(transfer(admin, filed, "bolt")) == ("bolt", "active", 2)
 
     repeat = file(acme, [span(803, 808)])
-    expect repeat.status() == 409 and repeat.text_at("code") == "already_done"
+    expect scenes.is_refused(repeat, 409, "already_done")
   })
 }
 
 // ## The revision that staff read
 
-fn is_stale(reply: Reply) -> Bool {
-  reply.status() == 409 and reply.text_at("code") == "stale_revision"
-}
-
 test "a seller can't swap what it's selling, once staff have read it" {
-  with_market(given => {
+  with_seller(given => {
     offered = file(given.acme, [span(703, 723, [1, 2, 3])])
     swapped = amend(given.acme, offered, [span(803, 808, [9])])
     path = path_of(offered)
@@ -189,7 +152,7 @@ test "a seller can't swap what it's selling, once staff have read it" {
       `{"status":"revoked","revision":1}`,
       `{"expires_on":"2050-01-01","revision":3}`,
     ] {
-      expect is_stale(given.admin.patch(path, ruling))
+      expect is_refused(given.admin.patch(path, ruling), 409, "stale_revision")
     }
 
     for revision in ["null", `"2"`, "2.5", "true", "[2]"] {
@@ -200,7 +163,7 @@ test "a seller can't swap what it's selling, once staff have read it" {
     expect state_of(swapped) == ("acme", "active", 2) and given.is_unchanged(swapped)
     current = `{"holder":"bolt","revision":2}`
     expect state_of(given.admin.patch(path, current)) == ("bolt", "active", 3)
-    expect is_stale(given.admin.patch(path, current))
+    expect is_refused(given.admin.patch(path, current), 409, "stale_revision")
   })
 }
 
@@ -213,8 +176,8 @@ test "a ruling is refused for its number, then its holder, then its revision, an
 
     unknown = admin.patch(path, to_zinc)
     expect unknown.status() == 400 and unknown.text_at("field") == "holder"
-    expect is_stale(admin.patch(path, `{"holder":"bolt","revision":2}`))
-    expect is_occupied(admin.patch(path, `{"holder":"bolt","revision":1}`), 3, 708)
+    expect is_refused(admin.patch(path, `{"holder":"bolt","revision":2}`), 409, "stale_revision")
+    expect taken(admin.patch(path, `{"holder":"bolt","revision":1}`)) == (3, 708)
     expect admin.get(path).body == filed.body
   })
 }
@@ -238,31 +201,32 @@ fn give_bolt(count: Int) {
   }
 }
 
-fn is_over_quota(reply: Reply) -> Bool {
-  reply.status() == 409 and reply.text_at("code") == "too_many_licences"
-}
-
 test "a transferred licence counts toward the buyer's quota, and not the seller's" {
   set_time_limit(5m)
-  with_market(given => {
+  with_seller(given => {
     give_bolt(100_000)
-    expect is_over_quota(transfer(given.admin, given.q, "bolt")) and given.is_unchanged(given.q)
-    expect is_stale(given.admin.patch(path_of(given.q), `{"holder":"bolt","revision":2}`))
+    expect is_refused(transfer(given.admin, given.q, "bolt"), 409, "too_many_licences")
+      and given.is_unchanged(given.q)
+    expect is_refused(
+      given.admin.patch(path_of(given.q), `{"holder":"bolt","revision":2}`),
+      409,
+      "stale_revision",
+    )
 
     // A clash is only reported if there's no other fault, and the present holder needs no room.
     expect file(given.acme, [span(703, 708, [5])]).status() == 201
-    expect is_over_quota(transfer(given.admin, given.p, "bolt"))
+    expect is_refused(transfer(given.admin, given.p, "bolt"), 409, "too_many_licences")
     expect given.admin.patch("/licences/B1", `{"holder":"bolt"}`).status() == 200
 
     expect given.admin.patch("/licences/B1", `{"holder":"cora"}`).status() == 200
     expect transfer(given.admin, given.q, "bolt").status() == 200
-    expect is_over_quota(file(given.bolt, [span(803, 808)]))
+    expect is_refused(file(given.bolt, [span(803, 808)]), 409, "too_many_licences")
   })
 }
 
 test "of a filing and two transfers that race for the buyer's last licence, one gets it" {
   set_time_limit(5m)
-  with_market(given => {
+  with_seller(given => {
     give_bolt(99_999)
 
     // Without the buyer's lock, all three would count its licences before any could add one.
@@ -279,42 +243,42 @@ test "of a filing and two transfers that race for the buyer's last licence, one 
     )
 
     expect replies.count(reply => reply.status() < 300) == 1
-    expect replies.count(reply => is_over_quota(reply)) == 2
+    expect replies.count(reply => is_refused(reply, 409, "too_many_licences")) == 2
   })
 }
 
 // ## Clashes
 
 test "a transfer is refused whole if the seller would keep some of the same spectrum" {
-  with_market(given => {
+  with_seller(given => {
     kept = file(given.acme, [span(763, 773, [6, 7])])
     ruling = `{"holder":"bolt","expires_on":"2045-01-01"}`
-    expect is_occupied(given.admin.patch(path_of(given.p), ruling), 6, 763)
+    expect taken(given.admin.patch(path_of(given.p), ruling)) == (6, 763)
     expect given.is_unchanged(given.p)
 
     // An ended licence clashes with nothing, so this is how both are sold.
     expect given.admin.patch(path_of(kept), `{"holder":"bolt","status":"revoked"}`).status() == 200
-    expect is_occupied(given.admin.patch(path_of(kept), `{"status":"active"}`), 6, 763)
+    expect taken(given.admin.patch(path_of(kept), `{"status":"active"}`)) == (6, 763)
     expect transfer(given.admin, given.p, "bolt").status() == 200
     expect given.admin.patch(path_of(kept), `{"status":"active"}`).status() == 200
   })
 }
 
 test "a transfer can't restore a licence over anyone's but the buyer's" {
-  with_market(given => {
+  with_seller(given => {
     ended = surrender(given.acme, given.q)
     expect file(given.cora, [span(723, 728, [6])]).status() == 201
     path = path_of(ended)
-    expect is_occupied(given.admin.patch(path, `{"holder":"bolt","status":"active"}`), 6, 723)
+    expect taken(given.admin.patch(path, `{"holder":"bolt","status":"active"}`)) == (6, 723)
     expect given.is_unchanged(ended)
     expect given.admin.patch(path, `{"holder":"cora","status":"active"}`).status() == 200
   })
 }
 
 test "an old clash doesn't pass to a buyer, and selling to the other side ends it" {
-  with_market(given => {
+  with_seller(given => {
     _ = scenes.file_unchecked(given.cora, [span(708, 718, [5])])
-    expect is_occupied(transfer(given.admin, given.p, "bolt"), 5, 708)
+    expect taken(transfer(given.admin, given.p, "bolt")) == (5, 708)
     expect state_of(transfer(given.admin, given.p, "acme")) == ("acme", "active", 2)
     expect state_of(transfer(given.admin, given.p, "cora")) == ("cora", "active", 3)
     expect given.admin.get("/blocks?clashing=true").int_at("total") == 0
@@ -325,7 +289,7 @@ fn latest_grant() -> Text? { test_db.rows("select max(number) from licence_grant
 
 // A change that's under way only looks again at grants with a later number than it has seen.
 test "an active licence's transfer is a new grant, and no transfer takes a grant away" {
-  with_market(given => {
+  with_seller(given => {
     expect latest_grant() == "2"
     expect transfer(given.admin, given.q, "bolt").status() == 200 and latest_grant() == "3"
     ended = surrender(given.bolt, given.q)
@@ -337,7 +301,7 @@ test "an active licence's transfer is a new grant, and no transfer takes a grant
 
 // Returns the replies to a transfer of Q to Bolt, and to `meanwhile`, which is sent once that
 // transfer has been saved and before it's committed.
-fn Market.during_transfer(self, meanwhile: concurrent fn() -> Reply) -> (Reply, Reply) {
+fn Rivals.during_transfer(self, meanwhile: concurrent fn() -> Reply) -> (Reply, Reply) {
   (sold, other, _) = tasks.all(
     () => {
       wait(100ms)
@@ -355,7 +319,7 @@ fn Market.during_transfer(self, meanwhile: concurrent fn() -> Reply) -> (Reply, 
 
 test "a seller's change that was waiting for a transfer gets 404" {
   is_amendment = each(true, false)
-  with_market(given => {
+  with_seller(given => {
     (sold, late) = given.during_transfer(() => if is_amendment {
       amend(given.acme, given.q, [span(723, 733, [6])])
     } else {
@@ -368,7 +332,7 @@ test "a seller's change that was waiting for a transfer gets 404" {
 }
 
 test "until a transfer is committed the licence is the seller's, and its spectrum is never free" {
-  with_market(given => {
+  with_seller(given => {
     (sold, refused) = given.during_transfer(() => {
       expect given.acme.get(path_of(given.q)).body == given.q.body
       expect given.bolt.get(path_of(given.q)).status() == 404
@@ -376,7 +340,7 @@ test "until a transfer is committed the licence is the seller's, and its spectru
       file(given.cora, [span(723, 728, [6])])
     })
 
-    expect sold.status() == 200 and is_occupied(refused, 6, 723)
+    expect sold.status() == 200 and taken(refused) == (6, 723)
   })
 }
 
@@ -387,7 +351,7 @@ test "a ruling that was waiting for a transfer applies to the buyer's licence" {
     (`{"holder":"bolt"}`, "bolt"),
     (`{"holder":"cora"}`, "cora"),
   )
-  with_market(given => {
+  with_seller(given => {
     (sold, ruled) = given.during_transfer(() => given.admin.patch(path_of(given.q), ruling))
     expect state_of(sold) == ("bolt", "active", 2)
     expect state_of(ruled) == (holder, "active", 3) and given.is_unchanged(ruled)
@@ -395,7 +359,7 @@ test "a ruling that was waiting for a transfer applies to the buyer's licence" {
 }
 
 test "an amendment that races a transfer is sold with the licence, or gets 404" {
-  with_market(given => {
+  with_seller(given => {
     replies = simulate(only: [], () => tasks.map_index(3, i => match i {
       0 => transfer(given.admin, given.q, "bolt")
       1 => amend(given.acme, given.q, [span(723, 733, [6])])
@@ -403,7 +367,7 @@ test "an amendment that races a transfer is sold with the licence, or gets 404" 
     }))
 
     held = given.bolt.get(path_of(given.q))
-    expect held.body == replies[0].body and is_occupied(replies[2], 6, 723)
+    expect held.body == replies[0].body and taken(replies[2]) == (6, 723)
     outcome = (replies[1].status(), held.int_at("blocks.0.high_hz"), held.int_at("revision"))
     expect outcome == (200, 733, 3) or outcome == (404, 728, 2)
   })
@@ -411,7 +375,7 @@ test "an amendment that races a transfer is sold with the licence, or gets 404" 
 
 test "a ruling is stale if an amendment is saved while it waits" {
   terms = each(`"holder":"bolt"`, `"status":"revoked"`)
-  with_market(given => {
+  with_seller(given => {
     (amended, ruled, _) = tasks.all(
       () => {
         wait(100ms)
@@ -424,20 +388,20 @@ test "a ruling is stale if an amendment is saved while it waits" {
       () => scenes.hold("lock table licence_grant in share mode", 2s),
     )
 
-    expect is_stale(ruled) and given.is_unchanged(amended)
+    expect is_refused(ruled, 409, "stale_revision") and given.is_unchanged(amended)
   })
 }
 
 test "a ruling is stale if a transfer is saved while it waits" {
-  with_market(given => {
+  with_seller(given => {
     ruling = `{"holder":"cora","revision":1}`
     (sold, ruled) = given.during_transfer(() => given.admin.patch(path_of(given.q), ruling))
-    expect is_stale(ruled) and given.is_unchanged(sold)
+    expect is_refused(ruled, 409, "stale_revision") and given.is_unchanged(sold)
   })
 }
 
 test "a seller can't file over a licence while it's sold, and keep that too" {
-  with_market(given => {
+  with_seller(given => {
     replies = simulate(only: [], () => tasks.map_index(2, i => if i == 0 {
       transfer(given.admin, given.q, "bolt")
     } else {
@@ -445,13 +409,13 @@ test "a seller can't file over a licence while it's sold, and keep that too" {
     }))
 
     expect replies.count(reply => reply.status() < 300) == 1
-    expect replies.count(reply => is_occupied(reply, 6, 723)) == 1
+    expect replies.count(reply => taken(reply) == (6, 723)) == 1
     expect given.admin.get("/blocks?clashing=true").int_at("total") == 0
   })
 }
 
 test "a restoring isn't refused for a licence that its holder is buying" {
-  with_market(given => {
+  with_seller(given => {
     sold = surrender(given.acme, given.q)
     own = surrender(given.bolt, file(given.bolt, [span(723, 728, [6])]))
     statuses = simulate(only: [], () => tasks.map_index(2, i => {
