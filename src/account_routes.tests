@@ -1,5 +1,5 @@
 import server/scenarios
-import ./scenes { signed_in, password_of, try_login, with_server }
+import ./scenes { password_of, signed_in, try_login, with_server }
 
 with scenarios
 
@@ -12,18 +12,14 @@ test "a login needs the password, and lasts until a logout" {
   })
 }
 
-fn password_change(current: Str) -> Text {
-  json.object().put("password", current).put("new_password", "a better password").finish()
-}
-
 test "a new password ends the old one and its sessions" {
   with_server(() => {
     admin = signed_in("admin")
-    expect admin.put("/password", password_change("a wrong password")).status() == 403
-    expect admin.put("/password", password_change(password_of("admin"))).status() == 200
+    expect scenes.change_password(admin, "a wrong password").status() == 403
+    expect scenes.change_password(admin, password_of("admin")).status() == 200
     expect admin.post("/logout", "").status() == 401
     expect try_login("admin", password_of("admin")).status() == 401
-    expect try_login("admin", "a better password").status() == 200
+    expect try_login("admin", scenes.better_password).status() == 200
   })
 }
 

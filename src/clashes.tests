@@ -2,7 +2,7 @@
 import json
 import sql
 import tasks
-import server/scenarios { Reply, TestClient, wait }
+import server/scenarios { TestClient }
 import server/test_db
 import ./block
 import ./scenes { amend, file, pair, path_of, span, surrender, taken, with_rivals }
@@ -263,23 +263,17 @@ test "a filing is refused while a rival swaps the block that's in its way for a 
 
 test "while grants wait for one that's being saved, other requests don't" {
   with_rivals(given => {
-    (replies, _, _) = tasks.all(
-      () => {
-        wait(100ms)
-        tasks.map_index(20, i => file(if i == 0 { given.bolt } else { given.cora }, [
-          span(803, 808, [i]),
-        ]))
-      },
-      () => scenes.hold("lock table licence_grant in share mode", 2s),
-      () => {
-        wait(500ms)
-        began = Clock.monotonic()
+    (replies, _) = scenes.behind_lock(
+      "lock table licence_grant in share mode",
+      () => tasks.map_index(20, i => {
+        file(if i == 0 { given.bolt } else { given.cora }, [span(803, 808, [i])])
+      }),
+      () => scenes.expect_no_wait(() => {
         expect given.acme.get("/free?low_hz=700&high_hz=735&cell=5").status() == 200
         expect given.admin.patch(path_of(given.p), `{"expires_on":"2050-01-01"}`).status() == 200
         expect taken(file(given.acme, [span(723, 728, [6])])) == (6, 723)
         expect surrender(given.acme, given.p).status() == 200
-        expect Clock.monotonic() - began < 1s
-      },
+      }),
     )
 
     expect replies.all(reply => reply.status() == 201)

@@ -1,6 +1,6 @@
 import sql
 import tasks
-import server/scenarios { checkpoint, day, kill, start, wait }
+import server/scenarios { Reply, checkpoint, day, kill, start, wait }
 import ./scenes {
   disable_maker, ids_in, password_of, path_of, script_with, span, with_keys, with_register,
 }
@@ -95,8 +95,7 @@ test "an upgrade revokes leavers' keys from when a disabling left them alone" {
 test "a key outlasts its maker's password, and doesn't expire" {
   with_register(people => {
     script = script_with(scenes.add_key(people.acme, password_of("acme")))
-    change = `{"password":"the password of acme","new_password":"a better password"}`
-    expect people.acme.put("/password", change).status() == 200
+    expect scenes.change_password(people.acme, password_of("acme")).status() == 200
     kill()
     wait(day * 800)
     start([])
@@ -181,41 +180,28 @@ test "an operator may have 1,000 keys, whoever made them" {
   })
 }
 
-type Ending = revoke_key | revoke_as_staff | log_out | new_password | disable_account
-
-// The loser of a deadlock is run again, but against a caller who stays busy it can lose every time.
-test "however a busy caller's access is ended, that doesn't deadlock with its writes" {
-  set_time_limit(5m)
-  ending = each(Ending.all)
+// Races `end` against the writes of Acme's person, or of the key that it's given. The loser of a
+// deadlock is run again, but against a caller who stays busy it can lose every time.
+fn check_no_deadlock(
+  is_key_busy: Bool,
+  status: Int,
+  end: concurrent fn(scenes.Register, Reply) -> Reply,
+) {
   with_register(people => {
     key = scenes.add_key(people.acme, password_of("acme"))
-    busy = if ending is :revoke_key | :revoke_as_staff {
-      script_with(key)
-    } else {
-      copy people.acme
-    }
-
+    busy = if is_key_busy { script_with(key) } else { copy people.acme }
     (to_amend, to_surrender) =
       (scenes.file(busy, [span(703, 708)]), scenes.file(busy, [span(703, 708)]))
     since = checkpoint()
     replies = simulate(only: [], () => tasks.map_index(4, i => match i {
       0 => scenes.file(busy, [span(713, 718)])
-      1 => match ending {
-        :revoke_key => people.acme.delete("/keys/{key.text_at("id")}")
-        :revoke_as_staff => people.admin.delete("/operators/acme/keys/{key.text_at("id")}")
-        :log_out => people.acme.post("/logout", "")
-        :new_password => people.acme.put(
-          "/password",
-          `{"password":"the password of acme","new_password":"a better password"}`,
-        )
-        :disable_account => disable_maker(people.admin, key)
-      }
+      1 => end(people, key)
       2 => scenes.amend(busy, to_amend, [span(713, 718)])
       else => scenes.surrender(busy, to_surrender)
     }))
 
     expect not since.was_logged("deadlock")
-    expect replies[1].status() == if ending is :new_password { 200 } else { 204 }
+    expect replies[1].status() == status
     expect busy.get("/blocks").status() == 401
 
     // Each write was either saved or refused for its caller.
@@ -223,4 +209,18 @@ test "however a busy caller's access is ended, that doesn't deadlock with its wr
       expect replies[i].status() == saved or replies[i].status() == 401
     }
   })
+}
+
+test "ending a busy session or key doesn't deadlock with its writes" {
+  set_time_limit(5m)
+  ending = each(scenes.Ending.all)
+  status = if ending is :new_password { 200 } else { 204 }
+  check_no_deadlock(ending.is_of_key(), status, (people, key) => {
+    ending.send(people.acme, people.admin, key)
+  })
+}
+
+test "disabling a busy person doesn't deadlock with their writes" {
+  set_time_limit(5m)
+  check_no_deadlock(is_key_busy: false, 204, (people, key) => disable_maker(people.admin, key))
 }

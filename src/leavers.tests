@@ -1,5 +1,4 @@
 // These look for a way in which a key can outlast the account that made it.
-import json
 import sql
 import tasks
 import server/scenarios { Reply, TestClient, checkpoint, kill, start, wait }
@@ -80,8 +79,7 @@ fn World.take_step(edit self, step: Step) {
     :change_password(who) => {
       edit person = @people[Int(who)]
       password = password_of(person.client.name)
-      body = json.object().put("password", password).put("new_password", password).finish()
-      expect person.client.put("/password", body).status()
+      expect scenes.change_password(person.client, password, new: password).status()
         == if person.is_disabled { 401 } else { 200 }
       if not person.is_disabled { person.client = scenes.signed_in(person.client.name) }
     }
@@ -165,17 +163,14 @@ test "no key outlasts a disabling, whatever races it" {
 
 // Disables Ann while two of these are stuck in their transactions, behind `lock`.
 fn disable_during(given: Keyed, meanwhile: Meanwhile, lock: Sql) -> List<Reply> {
-  (_, replies, disabling) = tasks.all(
-    () => scenes.hold(lock, 2s),
+  (replies, disabling) = scenes.behind_lock(
+    lock,
+    () => tasks.map_index(2, i => {
+      wait(200ms * i)
+      act(given, meanwhile, given.a1)
+    }),
     () => {
-      wait(100ms)
-      tasks.map_index(2, i => {
-        wait(200ms * i)
-        act(given, meanwhile, given.a1)
-      })
-    },
-    () => {
-      wait(1s)
+      wait(500ms)
       disable_maker(given.admin, given.a1)
     },
   )

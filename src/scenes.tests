@@ -4,7 +4,7 @@ import json
 import sql
 import tasks
 import server/db { Schema }
-import server/scenarios { Reply, TestClient, anonymous, as_user }
+import server/scenarios { Reply, TestClient, anonymous, as_user, wait }
 import server/test_db
 import ./database
 import ./main
@@ -22,8 +22,38 @@ pub fn with_old_rows(step_count: Int, inserts: [Sql], scene: fn()) {
   test_db.run(main.main, steps, settings: settings, inserts: inserts, scene)
 }
 
-// Keeps the server waiting for a lock in its database.
-pub fn hold(lock: Sql, how_long: Duration) {
+// ## Requests that have to wait
+
+// Takes a lock in the server's database, and keeps it for `how_long`. `stuck` is called once it's
+// held, and `meanwhile` once those requests are waiting for it. Returns what each returned.
+pub fn behind_lock<A: Owned, B: Owned>(
+  lock: Sql,
+  stuck: concurrent fn() -> A,
+  meanwhile: concurrent fn() -> B,
+  how_long: Duration = 2s,
+) -> (A, B) {
+  (first, second, _) = tasks.all(
+    () => {
+      wait(100ms)
+      stuck()
+    },
+    () => {
+      wait(500ms)
+      meanwhile()
+    },
+    () => hold(lock, how_long),
+  )
+
+  (first, second)
+}
+
+pub fn expect_no_wait(requests: fn()) {
+  began = Clock.monotonic()
+  requests()
+  expect Clock.monotonic() - began < 1s
+}
+
+fn hold(lock: Sql, how_long: Duration) {
   var opened = test_db.of_scene()
   opened.idle_transaction_timeout = none  // It's in real time, which a slow machine could use up.
   with db.Pool = db.new_pool(), db.Db = opened {
@@ -45,6 +75,12 @@ pub fn try_login(name: Str, password: Str) -> Reply {
 
 pub fn signed_in(name: Str) -> TestClient {
   as_user(name).with_login(try_login(name, password_of(name)))
+}
+
+pub const better_password: Str = "a better password"
+
+pub fn change_password(person: TestClient, current: Str, new: Str = better_password) -> Reply {
+  person.put("/password", json.object().put("password", current).put("new_password", new).finish())
 }
 
 pub const sample_plan: Str = `{"origin_hz":703,"step_hz":5,"duplex_gap_hz":55}`
@@ -192,6 +228,20 @@ pub fn script_sending(secret: Str) -> TestClient {
 // Disables whoever made the key.
 pub fn disable_maker(staff: TestClient, key: Reply) -> Reply {
   staff.post("/accounts/{key.text_at("creator")}/disable", "")
+}
+
+// The ways to end the session of one of Acme's people, or one of its keys.
+pub type Ending = log_out | new_password | revoke_key | revoke_as_staff
+
+pub fn Ending.is_of_key(self) -> Bool { self is :revoke_key | :revoke_as_staff }
+
+pub fn Ending.send(self, person: TestClient, staff: TestClient, key: Reply) -> Reply {
+  match self {
+    :log_out => person.post("/logout", "")
+    :new_password => change_password(person, password_of(person.name))
+    :revoke_key => person.delete("/keys/{key.text_at("id")}")
+    :revoke_as_staff => staff.delete("/operators/acme/keys/{key.text_at("id")}")
+  }
 }
 
 // Ann and Amy work for Acme, and Bob for Bolt. Each key is named after its maker. Acme has a block

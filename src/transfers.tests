@@ -3,7 +3,7 @@ import json
 import sql
 import tasks
 import server/db
-import server/scenarios { Reply, wait }
+import server/scenarios { Reply }
 import server/test_db
 import ./scenes {
   Rivals, amend, file, is_refused, pair, path_of, span, surrender, taken, transfer, with_seller,
@@ -230,16 +230,15 @@ test "of a filing and two transfers that race for the buyer's last licence, one 
     give_bolt(99_999)
 
     // Without the buyer's lock, all three would count its licences before any could add one.
-    (replies, _) = tasks.all(
-      () => {
-        wait(100ms)
-        tasks.map_index(3, i => match i {
-          0 => transfer(given.admin, given.p, "bolt")
-          1 => transfer(given.admin, given.q, "bolt")
-          else => file(given.bolt, [span(803, 808)])
-        })
-      },
-      () => scenes.hold("lock table licence in share mode", 1s),
+    (replies, _) = scenes.behind_lock(
+      "lock table licence in share mode",
+      () => tasks.map_index(3, i => match i {
+        0 => transfer(given.admin, given.p, "bolt")
+        1 => transfer(given.admin, given.q, "bolt")
+        else => file(given.bolt, [span(803, 808)])
+      }),
+      () => {},
+      how_long: 1s,
     )
 
     expect replies.count(reply => reply.status() < 300) == 1
@@ -299,22 +298,13 @@ test "an active licence's transfer is a new grant, and no transfer takes a grant
 
 // ## Races
 
-// Returns the replies to a transfer of Q to Bolt, and to `meanwhile`, which is sent once that
-// transfer has been saved and before it's committed.
-fn Rivals.during_transfer(self, meanwhile: concurrent fn() -> Reply) -> (Reply, Reply) {
-  (sold, other, _) = tasks.all(
-    () => {
-      wait(100ms)
-      transfer(@admin, @q, "bolt")
-    },
-    () => {
-      wait(500ms)
-      meanwhile()
-    },
-    () => scenes.hold("lock table licence_grant in share mode", 2s),
-  )
+// A change waits for this once it has been saved, and before it's committed.
+const lock_on_grants: Sql = "lock table licence_grant in share mode"
 
-  (sold, other)
+// Returns the replies to a transfer of Q to Bolt, and to `meanwhile`, which is sent before that's
+// committed.
+fn Rivals.during_transfer(self, meanwhile: concurrent fn() -> Reply) -> (Reply, Reply) {
+  scenes.behind_lock(lock_on_grants, () => transfer(@admin, @q, "bolt"), meanwhile)
 }
 
 test "a seller's change that was waiting for a transfer gets 404" {
@@ -376,16 +366,10 @@ test "an amendment that races a transfer is sold with the licence, or gets 404" 
 test "a ruling is stale if an amendment is saved while it waits" {
   terms = each(`"holder":"bolt"`, `"status":"revoked"`)
   with_seller(given => {
-    (amended, ruled, _) = tasks.all(
-      () => {
-        wait(100ms)
-        amend(given.acme, given.q, [span(803, 808, [9])])
-      },
-      () => {
-        wait(500ms)
-        given.admin.patch(path_of(given.q), "\{{terms},\"revision\":1}")
-      },
-      () => scenes.hold("lock table licence_grant in share mode", 2s),
+    (amended, ruled) = scenes.behind_lock(
+      lock_on_grants,
+      () => amend(given.acme, given.q, [span(803, 808, [9])]),
+      () => given.admin.patch(path_of(given.q), "\{{terms},\"revision\":1}"),
     )
 
     expect is_refused(ruled, 409, "stale_revision") and given.is_unchanged(amended)

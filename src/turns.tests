@@ -1,8 +1,9 @@
-import json
 import sql
 import tasks
 import server/scenarios { Reply, TestClient, wait }
-import ./scenes { hold, password_of, span, with_register }
+import ./scenes {
+  Ending, behind_lock, change_password, expect_no_wait, password_of, span, with_register,
+}
 
 with scenarios
 
@@ -14,19 +15,7 @@ fn during_flood(
   meanwhile: concurrent fn(),
   count: Size = 20,
 ) -> List<Reply> {
-  tasks.all(
-    () => {
-      wait(100ms)
-      tasks.map_index(count, flood)
-    },
-    () => hold(lock, 2s),
-    () => {
-      wait(500ms)
-      began = Clock.monotonic()
-      meanwhile()
-      expect Clock.monotonic() - began < 1s
-    },
-  ).0
+  behind_lock(lock, () => tasks.map_index(count, flood), () => expect_no_wait(meanwhile)).0
 }
 
 test "an operator's slow filings don't hold up a rival's search" {
@@ -100,8 +89,7 @@ test "a person can end a stolen session, however many searches it has waiting" {
       _ => stolen.get("/blocks"),
       () => {
         expect scenes.signed_in("acme").post("/logout", "").status() == 204
-        change = `{"password":"the password of acme","new_password":"a better password"}`
-        expect people.acme.put("/password", change).status() == 200
+        expect change_password(people.acme, password_of("acme")).status() == 200
       },
     )
 
@@ -122,12 +110,11 @@ test "staff can revoke a key, however many searches they have waiting" {
 
 test "a filing whose turn doesn't come is refused, and isn't saved" {
   with_register(people => {
-    (replies, _) = tasks.all(
-      () => {
-        wait(100ms)
-        tasks.map_index(5, _ => scenes.file(people.acme, [span(703, 708)]))
-      },
-      () => hold("lock table licence", 27s),
+    (replies, _) = behind_lock(
+      "lock table licence",
+      () => tasks.map_index(5, _ => scenes.file(people.acme, [span(703, 708)])),
+      () => {},
+      how_long: 27s,
     )
 
     expect replies.map(reply => reply.status()).sorted() == [201, 201, 201, 429, 429]
@@ -152,22 +139,6 @@ test "requests that are waiting when their key is revoked are told to sign in" {
 }
 
 // ## Ending access
-
-type Ending = log_out | new_password | revoke_key | revoke_as_staff
-
-fn Ending.send(self, person: TestClient, staff: TestClient, key_id: Str) -> Reply {
-  match self {
-    :log_out => person.post("/logout", "")
-    :new_password => change_password(person, password_of(person.name))
-    :revoke_key => person.delete("/keys/{key_id}")
-    :revoke_as_staff => staff.delete("/operators/acme/keys/{key_id}")
-  }
-}
-
-fn change_password(person: TestClient, current: Str) -> Reply {
-  body = json.object().put("password", current).put("new_password", "a better password")
-  person.put("/password", body.finish())
-}
 
 // Like `during_flood`, once each of `filers` has a filing stuck in its transaction.
 fn during_filings_and_flood(
@@ -199,20 +170,17 @@ fn expect_others_are_served(given: scenes.Keyed) {
 test "ending a busy caller's access 20 times at once holds up nobody else" {
   ending = each(Ending.all)
   scenes.with_keys(given => {
-    is_key = ending is :revoke_key | :revoke_as_staff
+    is_key = ending.is_of_key()
     busy = if is_key { scenes.script_with(given.a1) } else { copy given.ann }
     replies = during_filings_and_flood(
       [busy, busy, busy],
-      _ => ending.send(given.ann, given.admin, given.a1.text_at("id")),
+      _ => ending.send(given.ann, given.admin, given.a1),
       () => {
         expect_others_are_served(given)
 
         // Nor does it delay ending any other access, even for the same sender.
-        expect ending.send(
-          if is_key { given.ann } else { given.amy },
-          given.admin,
-          given.a2.text_at("id"),
-        ).status() < 300
+        sender = if is_key { given.ann } else { given.amy }
+        expect ending.send(sender, given.admin, given.a2).status() < 300
       },
     )
 
@@ -244,7 +212,7 @@ fn check_flood_of(writes: [Write], crowd: Crowd) {
         wait(2ms * i)
         person = people[i % crowd]
         match writes[i / crowd % writes.size] {
-          :end(ending) => ending.send(person, given.admin, given.a1.text_at("id"))
+          :end(ending) => ending.send(person, given.admin, given.a1)
           :revoke_unknown_key => person.delete("/keys/{i.hex(16)}")
           :log_in => scenes.try_login(person.name, password_of(person.name))
           :add_key => scenes.add_key(person, password_of(person.name))
@@ -297,11 +265,11 @@ test "a thief's slow bodies don't delay the owner's ending of access" {
       }),
       () => {
         wait(500ms)
-        began = Clock.monotonic()
-        expect given.ann.delete(path).status() == 204
-        expect scenes.signed_in("acme").post("/logout", "").status() == 204
-        expect change_password(given.ann, password_of("acme")).status() == 200
-        expect Clock.monotonic() - began < 1s
+        expect_no_wait(() => {
+          expect given.ann.delete(path).status() == 204
+          expect scenes.signed_in("acme").post("/logout", "").status() == 204
+          expect change_password(given.ann, password_of("acme")).status() == 200
+        })
       },
     )
   })
