@@ -6,7 +6,7 @@ import sys
 from pathlib import Path
 
 sys.path.insert(0, str(Path(__file__).parent.parent / "test"))
-from harness import MHZ, PORTS, add_operator, set_plan, sql, start, stop_all, timed
+from harness import MHZ, add_operator, serving, sql, timed
 
 COUNT = 16_000_000
 rng = random.Random(1)
@@ -36,14 +36,10 @@ def fill(low_hz, layout):
     sql(f"copy block (id, holder, licence_id, link, low_hz, high_hz, cells) from stdin;\n{blocks}\\.\n")
 
 
-try:
-    start(PORTS[0])
-    admin = set_plan()
+with serving() as admin:
     acme, _, _ = [add_operator(admin, code) for code in ["acme", "bolt", "cora"]]
     for channel, (name, layout) in enumerate(LAYOUTS.items()):
         low_hz = (703 + 5 * channel) * MHZ
         fill(low_hz, layout())
         for token, total in [(admin, 2), (acme, 0)]:
             assert timed(name, 15, 200, token, "GET", f"/blocks?clashing=true&low_hz={low_hz}")["total"] == total
-finally:
-    stop_all()

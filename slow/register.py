@@ -6,7 +6,7 @@ import sys
 from pathlib import Path
 
 sys.path.insert(0, str(Path(__file__).parent.parent / "test"))
-from harness import MHZ, PORTS, add_operator, block, expect, set_plan, sql, start, stop_all, timed
+from harness import MHZ, add_operator, block, filing, serving, sql, timed
 
 CELLS = range(50_000)
 CHANNELS = 600
@@ -31,9 +31,8 @@ def fill():
         sql(f"copy {table} from stdin;\n{lines}\\.\n")
 
 
-def filing(channels, draw_cells):
-    blocks = [block(703 + 5 * channel, draw_cells()) for channel in channels]
-    return "POST", "/licences", {"expires_on": "2040-01-01", "blocks": blocks}
+def blocks_on(channels, draw_cells):
+    return [block(703 + 5 * channel, draw_cells()) for channel in channels]
 
 
 def neighbors():
@@ -45,21 +44,17 @@ def scattered():
     return rng.sample(CELLS, 100)
 
 
-try:
-    start(PORTS[0])
-    admin = set_plan()
+with serving() as admin:
     acme, _, cora = [add_operator(admin, code) for code in ["acme", "bolt", "cora"]]
     fill()
     # Each filing has channels of its own, or neither could be sold without the other.
     for draw, first in [(neighbors, CHANNELS), (scattered, CHANNELS + 10)]:
         name = draw.__name__
-        filed = timed(f"filing, {name}", 1, 201, acme, *filing(range(first, first + 10), draw))
+        filed = timed(f"filing, {name}", 1, 201, *filing(acme, blocks_on(range(first, first + 10), draw)))
         for code in ["cora", "acme"]:
             timed(f"transfer, {name}", 1, 200, admin, "PATCH", f"/licences/{filed['number']}", {"holder": code})
-        timed(f"refusal, {name}", 1, 409, cora, *filing(rng.sample(range(CHANNELS), 10), draw))
+        timed(f"refusal, {name}", 1, 409, *filing(cora, blocks_on(rng.sample(range(CHANNELS), 10), draw)))
         cells = "&".join(f"cell={cell}" for cell in draw())
         path = f"/free?low_hz={600 * MHZ}&high_hz={3703 * MHZ}&{cells}"
         assert timed(f"free, {name}", 1, 200, cora, "GET", path)["total"] == 1
     assert timed("clashing", 30, 200, admin, "GET", "/blocks?clashing=true")["total"] == 0
-finally:
-    stop_all()

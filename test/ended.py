@@ -2,8 +2,7 @@
 # A rival's requests take no longer once Acme has ended many licences for the same spectrum.
 from functools import partial
 
-from harness import MHZ, PORTS, add_operator, band, block, expect, file, least_seconds, naming_cells
-from harness import set_plan, sql, start, stop_all
+from harness import MHZ, add_operator, band, block, expect, file, least_seconds, naming_cells, serving, sql
 
 FREE = f"/free?low_hz={703 * MHZ}&high_hz={1203 * MHZ}&{naming_cells(1000)}"
 WHOLE_BAND = [{**block(703, [0]), "high_hz": 1203 * MHZ}]
@@ -48,9 +47,7 @@ def searches():
             yield f"paired, {count} cells", f"/free?low_hz=0&high_hz={2000 * MHZ}&paired=true&{naming_cells(count)}"
 
 
-try:
-    start(PORTS[0])
-    admin = set_plan()
+with serving() as admin:
     acme, bolt, cora = [add_operator(admin, code) for code in ["acme", "bolt", "cora"]]
     file(bolt, [block(698, [0]), block(1203, [999])])
 
@@ -84,5 +81,3 @@ try:
     surrendered(bolt, held)
     expect(200, admin, "PATCH", ended, {"status": "active"})
     assert expect(200, bolt, "GET", FREE)["total"] == 0
-finally:
-    stop_all()

@@ -6,6 +6,7 @@ import socket
 import subprocess
 import time
 from concurrent.futures import ThreadPoolExecutor
+from contextlib import contextmanager
 from threading import Barrier
 
 PORTS = [int(os.environ["PORT"]), int(os.environ["PORT"]) + 1]
@@ -32,6 +33,12 @@ def stop_all():
         server = servers.pop()
         server.kill()
         server.wait()
+
+
+def restart():
+    """Kills every copy, and starts the first again."""
+    stop_all()
+    start(PORTS[0])
 
 
 def sql(statements):
@@ -93,11 +100,17 @@ def log_in(name):
     return expect(200, None, "POST", "/login", {"name": name, "password": PASSWORD})["token"]
 
 
-def set_plan():
-    """Returns the admin's token."""
-    admin = log_in("admin")
-    expect(200, admin, "PUT", "/plan", {"origin_hz": 703 * MHZ, "step_hz": 5 * MHZ, "duplex_gap_hz": 55 * MHZ})
-    return admin
+@contextmanager
+def serving(copies=1):
+    """Runs copies of the server until the block ends. Sets the plan, and gives the admin's token."""
+    try:
+        for port in PORTS[:copies]:
+            start(port)
+        admin = log_in("admin")
+        expect(200, admin, "PUT", "/plan", {"origin_hz": 703 * MHZ, "step_hz": 5 * MHZ, "duplex_gap_hz": 55 * MHZ})
+        yield admin
+    finally:
+        stop_all()
 
 
 def add_operator(admin, code):
@@ -123,5 +136,10 @@ def pair(low_mhz, cell=1):
     return [block(low_mhz, [cell], "uplink"), block(low_mhz + 55, [cell], "downlink")]
 
 
+def filing(key, blocks):
+    """Returns the request that files the blocks, as `send` and `race` take it."""
+    return key, "POST", "/licences", {"expires_on": "2040-01-01", "blocks": blocks}
+
+
 def file(key, blocks, wanted=201, copy=0):
-    return expect(wanted, key, "POST", "/licences", {"expires_on": "2040-01-01", "blocks": blocks}, copy=copy)
+    return expect(wanted, *filing(key, blocks), copy=copy)

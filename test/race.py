@@ -2,11 +2,11 @@
 # Rivals race for the same free spectrum on two copies of the built server.
 from itertools import count
 
-from harness import MHZ, PORTS, add_operator, block, expect, file, race, set_plan, start, stop_all
+from harness import MHZ, add_operator, block, expect, file, filing, race, serving
 
 
-def filing(key, cell):
-    return key, "POST", "/licences", {"expires_on": "2040-01-01", "blocks": [block(803, [cell])]}
+def new_licence(key, cell):
+    return filing(key, [block(803, [cell])])
 
 
 def amendment(key, cell):
@@ -20,15 +20,10 @@ def restoring(key, cell):
     return admin, "PATCH", f"/licences/{number}", {"status": "active"}
 
 
-try:
-    for port in PORTS:
-        start(port)
-    admin = set_plan()
+with serving(copies=2) as admin:
     acme, bolt = add_operator(admin, "acme"), add_operator(admin, "bolt")
-    for cell, way in zip(count(100), [filing, amendment, restoring] * 50):
-        won, lost = sorted(race(way(acme, cell), filing(bolt, cell)), key=lambda reply: reply[0])
+    for cell, way in zip(count(100), [new_licence, amendment, restoring] * 50):
+        won, lost = sorted(race(way(acme, cell), new_licence(bolt, cell)), key=lambda reply: reply[0])
         assert won[0] in (200, 201) and lost[0] == 409, (way.__name__, won, lost)
         assert lost[1]["code"] == "occupied" and lost[1]["taken"] == {"cell": cell, "hz": 803 * MHZ}
     assert expect(200, admin, "GET", f"/blocks?status=active&high_hz={808 * MHZ}")["total"] == 150
-finally:
-    stop_all()

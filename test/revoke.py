@@ -3,7 +3,7 @@
 from concurrent.futures import ThreadPoolExecutor
 from threading import Event
 
-from harness import PASSWORD, PORTS, add_operator, block, expect, log_in, send, set_plan, start, stop_all
+from harness import PASSWORD, add_operator, block, expect, file, filing, log_in, send, serving
 
 THREADS = 8
 people = {}
@@ -30,20 +30,20 @@ def check(code, revoke, key_count=1):
     is_under_way = Event()
 
     # Each operator has a channel of its own.
-    filing = {"expires_on": "2040-01-01", "blocks": [block(703 + 5 * len(people), range(10_000))] * 20}
+    blocks = [block(703 + 5 * len(people), range(10_000))] * 20
 
     # The keys take turns, so that there's always another that's busy.
-    def file(i):
-        status, _ = send(keys[i % key_count], "POST", "/licences", filing, copy=i)
+    def try_filing(i):
+        status, _ = send(*filing(keys[i % key_count], blocks), copy=i)
         is_under_way.set()
         return status
 
     with ThreadPoolExecutor(THREADS) as pool:
-        statuses = pool.map(file, range(max(3 * THREADS, key_count)))
+        statuses = pool.map(try_filing, range(max(3 * THREADS, key_count)))
         assert is_under_way.wait(60)
         revoke(code, listed)
         for key in keys:
-            expect(401, key, "POST", "/licences", {**filing, "blocks": [block(703, [1])]})
+            file(key, [block(703, [1])], wanted=401)
         statuses = list(statuses)
 
     # Filings that had begun may finish, and the rest are refused.
@@ -51,13 +51,8 @@ def check(code, revoke, key_count=1):
     assert expect(200, admin, "GET", f"/blocks?limit=1&holder={code}")["total"] == 20 * statuses.count(201)
 
 
-try:
-    for port in PORTS:
-        start(port)
-    admin = set_plan()
+with serving(copies=2) as admin:
     check("acme", by_a_person)
     check("bolt", by_disabling)
     check("cora", by_disabling, key_count=40)
     check("dart", by_staff)
-finally:
-    stop_all()

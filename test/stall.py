@@ -3,7 +3,7 @@
 import time
 from concurrent.futures import ThreadPoolExecutor
 
-from harness import PASSWORD, PORTS, add_operator, band, block, expect, file, log_in, send, set_plan, start, stop_all
+from harness import PASSWORD, add_operator, band, block, expect, file, filing, log_in, send, serving
 
 
 def check(n, way):
@@ -17,9 +17,9 @@ def check(n, way):
         "staff": (key, (admin, "DELETE", f"/operators/{code}{path}"), 204),
     }[way]
 
-    filing = {"expires_on": "2040-01-01", "blocks": band(range(4000), 703 + 500 * n)}
+    large = filing(busy, band(range(4000), 703 + 500 * n))
     with ThreadPoolExecutor(23) as pool:
-        filings = [pool.submit(send, busy, "POST", "/licences", filing) for _ in range(3)]
+        filings = [pool.submit(send, *large) for _ in range(3)]
         time.sleep(0.3)
         endings = [pool.submit(send, *ending) for _ in range(20)]
         time.sleep(0.2)
@@ -35,11 +35,7 @@ def check(n, way):
     expect(401, busy, "GET", "/blocks")
 
 
-try:
-    start(PORTS[0])
-    admin = set_plan()
+with serving() as admin:
     cora = add_operator(admin, "cora")
     for n, way in enumerate(["logout", "password", "revocation", "staff"]):
         check(n, way)
-finally:
-    stop_all()

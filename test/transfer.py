@@ -1,6 +1,6 @@
 #!/usr/bin/env python3
 # Transfers race the seller's changes and other rulings, on two copies of the built server.
-from harness import MHZ, PORTS, add_operator, block, expect, file, race, set_plan, start, stop_all
+from harness import MHZ, add_operator, block, expect, file, filing, race, serving
 
 
 def transfer(path, buyer):
@@ -36,8 +36,7 @@ def against_narrowing(cell):
 
 def against_filing(cell):
     path = filed_in(acme, cell)
-    filing = {"expires_on": "2040-01-01", "blocks": [block(803, [cell])]}
-    sold, filed = race(transfer(path, "bolt"), (acme, "POST", "/licences", filing))
+    sold, filed = race(transfer(path, "bolt"), filing(acme, [block(803, [cell])]))
     assert (sold[0], filed[0]) in [(200, 409), (409, 201)], (sold, filed)
 
 
@@ -54,13 +53,8 @@ def against_swap(cell):
     assert [status for status, _ in replies] == [200, 200], replies
 
 
-try:
-    for port in PORTS:
-        start(port)
-    admin = set_plan()
+with serving(copies=2) as admin:
     acme, bolt, _ = [add_operator(admin, code) for code in ["acme", "bolt", "cora"]]
     for i, play in enumerate([against_amendment, against_narrowing, against_filing, against_transfer, against_swap] * 50):
         play(2 * i)
     assert expect(200, admin, "GET", "/blocks?clashing=true")["total"] == 0
-finally:
-    stop_all()

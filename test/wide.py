@@ -3,7 +3,7 @@
 # whoever asks, for however many cells, and whatever else would let Postgres choose another plan.
 from concurrent.futures import ThreadPoolExecutor
 
-from harness import MHZ, PORTS, add_operator, block, expect, file, least_seconds, naming_cells, set_plan, start, stop_all
+from harness import MHZ, add_operator, block, expect, file, least_seconds, naming_cells, serving
 
 
 def seconds_for(token, query):
@@ -13,9 +13,7 @@ def seconds_for(token, query):
     return least_seconds(search)
 
 
-try:
-    start(PORTS[0])
-    admin = set_plan()
+with serving() as admin:
     keys = [add_operator(admin, "acme"), add_operator(admin, "bolt")]
     for i, key in enumerate(keys):
         file(key, [block(703 + 5 * i, [0])])
@@ -36,5 +34,3 @@ try:
     for (name, token, query), usual in zip(searches, before):
         seconds = seconds_for(token, query)
         assert seconds < 5 * usual + 0.5, (name, query[:60], query.count("cell="), usual, seconds)
-finally:
-    stop_all()

@@ -3,10 +3,10 @@
 # largest filing and search that the limits allow, and a restart.
 from concurrent.futures import ThreadPoolExecutor
 
-from harness import MHZ, PORTS, add_operator, block, expect, file, pair, send, set_plan, sql, start, stop_all
+from harness import MHZ, add_operator, block, expect, file, pair, restart, send, serving, sql
 
 
-def race(keys):
+def file_and_amend_at_once(keys):
     with ThreadPoolExecutor(16) as pool:
         filed = list(pool.map(lambda i: file(keys[i % 2], pair(703, cell=1 + i % 2), copy=i // 2), range(100)))
         path = f"/licences/{filed[0]['number']}"
@@ -56,7 +56,8 @@ def largest(holder, rival):
 
 
 def clash_among_many_cells(holder):
-    # These are more cells than one sweep remembers. The old version let a rival have the last.
+    # These are more cells than one sweep remembers. A rival has the last, as it could from before
+    # clashes were refused.
     for first in range(1_000_000, 1_720_000, 240_000):
         file(holder, [block(5003, range(at, at + 2400)) for at in range(first, first + 240_000, 2400)])
     sql("""
@@ -67,18 +68,12 @@ def clash_among_many_cells(holder):
     assert [item["cells"][-1] for item in found["items"]] == [1_719_999]
 
 
-try:
-    for port in PORTS:
-        start(port)
-    admin = set_plan()
+with serving(copies=2) as admin:
     keys = [add_operator(admin, "acme"), add_operator(admin, "bolt")]
-    race(keys)
+    file_and_amend_at_once(keys)
     largest(*keys)
     clash_among_many_cells(keys[0])
 
     before = expect(200, keys[1], "GET", "/blocks?limit=10")
-    stop_all()
-    start(PORTS[0])
+    restart()
     assert expect(200, keys[1], "GET", "/blocks?limit=10") == before
-finally:
-    stop_all()
