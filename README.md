@@ -191,7 +191,8 @@ does `GET /free` for 100 cells. `clashing=true` reads every block that's near th
 parameters find. If that's the whole register, each page takes up to 15 s and 200 MB of memory, and a
 map of 16 million cells takes no more. A search may use 512 MB, so search a band at a time if the
 register is much larger, or the server is busy. Leave Postgres's autovacuum on, because that clears
-ended blocks from the indexes of those in use.
+ended blocks from the indexes of those in use. It also gathers the tables' statistics, without which
+an operator's `clashing=true` can time out on a large register.
 
 ## How sure it is
 `stet prove --thorough` checks the proofs, which hold for every input. `stet test --thorough --scripts`

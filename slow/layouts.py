@@ -1,6 +1,7 @@
 #!/usr/bin/env python3
 # Times `clashing=true` on 16 million cells, however they're numbered and shared out among blocks.
-# Each layout has a channel of its own. Run it as you would register.py.
+# Each layout has a channel of its own. Run it as you would register.py, on a Postgres whose autovacuum
+# is on. In the one that `stet test` starts it's off, so there are no statistics and Acme gets 504.
 import random
 import sys
 from pathlib import Path
