@@ -296,7 +296,7 @@ fn key_in(holder: owned.Tenant, number: Str) -> HoldingKey {
 // ## What a search reads
 
 // A block with its licence's details, which are none if it's a rival's. `active_cells`,
-// `ended_cells` and `extent` are spelled as they are in the indexes.
+// `ended_cells`, `is_in_full` and `extent` are spelled as they are in the indexes.
 pub data Entry is Row {
   id: Text,
   low_hz: Hertz,
@@ -306,6 +306,7 @@ pub data Entry is Row {
   cell_numbers: List<Cell>,
   active_cells: List<Cell>?,
   ended_cells: List<Cell>?,
+  is_in_full: Bool,
   extent: Text?,
   status: Status,
   link: Link?,
@@ -316,11 +317,13 @@ pub data Entry is Row {
 
 // A rival's details aren't in these rows, so no filter, order, count or cursor can depend on them.
 pub fn entries(reader: Reader) -> sql.Rows<Entry> {
+  own_id: Text? = if reader.who is :operator(own) { own.tenant.id } else { none }
   in_full: sql.Rows<Entry> = """
     select block.id, low_hz, high_hz, high_hz - low_hz as width_hz, cells, cell_numbers,
       case when block.status = 'active' then cell_numbers end as active_cells,
-      case when block.status <> 'active' then cell_numbers end as ended_cells, extent,
-      held.status, link, held.holder, held.id as licence, held.expires_on
+      case when block.status <> 'active' then cell_numbers end as ended_cells,
+      ({own_id}::text is null or array[block.holder, 'staff'] && array[{own_id}::text]) as is_in_full,
+      extent, held.status, link, held.holder, held.id as licence, held.expires_on
     from (select *, {extent} as extent from {blocks(reader)}) block
     join {licences(reader)} held on held.id = block.licence_id
     """
@@ -329,7 +332,7 @@ pub fn entries(reader: Reader) -> sql.Rows<Entry> {
     select * from {in_full} own
     union all
     select id, low_hz, high_hz, high_hz - low_hz, cells, cell_numbers,
-      case when status = 'active' then cell_numbers end, null, {extent},
+      case when status = 'active' then cell_numbers end, null, false, {extent},
       'active', null, null, null, null
     from {rivals_occupancy(operator.tenant)} rival
     """

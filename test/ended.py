@@ -2,7 +2,7 @@
 # A rival's requests take no longer once Acme has ended many licences for the same spectrum.
 from functools import partial
 
-from harness import MHZ, add_operator, band, block, expect, file, least_seconds, naming_cells, serving, sql
+from harness import MHZ, add_operator, band, block, expect, file, least_seconds, naming_cells, restart, serving, sql
 
 FREE = f"/free?low_hz={703 * MHZ}&high_hz={1203 * MHZ}&{naming_cells(1000)}"
 WHOLE_BAND = [{**block(703, [0]), "high_hz": 1203 * MHZ}]
@@ -47,6 +47,12 @@ def searches():
             yield f"paired, {count} cells", f"/free?low_hz=0&high_hz={2000 * MHZ}&paired=true&{naming_cells(count)}"
 
 
+def ended_blocks_looked_up():
+    """Postgres adds a connection's counts to this when it closes, if not before."""
+    restart()
+    return int(sql("select pg_stat_get_tuples_returned('ended_block_by_cell'::regclass)"))
+
+
 with serving() as admin:
     acme, bolt, cora = [add_operator(admin, code) for code in ["acme", "bolt", "cora"]]
     file(bolt, [block(698, [0]), block(1203, [999])])
@@ -70,6 +76,13 @@ with serving() as admin:
     after = {name: least_seconds(call) for name, call in calls.items()}
     slowed = {name: round(seconds, 1) for name, seconds in after.items() if seconds > 5 * before[name] + 0.5}
     assert not slowed, slowed
+
+    # Bolt has 303 ended blocks, and Acme 130,000. A fast machine could look up all of them in time.
+    for count in [1, 32]:
+        so_far = ended_blocks_looked_up()
+        expect(200, bolt, "GET", f"/blocks?{naming_cells(count)}")
+        looked_up = ended_blocks_looked_up() - so_far
+        assert looked_up < 20_000, (count, looked_up)
 
     # These were active a moment ago, so Postgres hasn't yet cleared them from its indexes.
     copy_licence("/licences/" + file(acme, band(range(0, 1000, 32)))["number"], 999)

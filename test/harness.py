@@ -42,8 +42,9 @@ def restart():
 
 
 def sql(statements):
-    command = ["psql", "--quiet", "--set=ON_ERROR_STOP=1", os.environ["DATABASE_URL"]]
-    subprocess.run(command, input=statements, text=True, check=True)
+    """Returns any rows that the statements select, as text."""
+    command = ["psql", "--quiet", "--tuples-only", "--set=ON_ERROR_STOP=1", os.environ["DATABASE_URL"]]
+    return subprocess.run(command, input=statements, stdout=subprocess.PIPE, text=True, check=True).stdout
 
 
 def send(token, method, path, body=None, copy=0):
