@@ -192,7 +192,10 @@ parameters find. If that's the whole register, each page takes up to 15 s and 20
 map of 16 million cells takes no more. A search may use 512 MB, so search a band at a time if the
 register is much larger, or the server is busy. Leave Postgres's autovacuum on, because that clears
 ended blocks from the indexes of those in use. It also gathers the tables' statistics, without which
-an operator's `clashing=true` can time out on a large register.
+an operator's search by cell, or its `clashing=true`, can time out on a large register.
+
+A search for up to 32 cells is slow if very many wide blocks have those cells. Among 130,000 of the
+caller's own blocks, of which 30,000 have 125 cells each, it takes 10 to 20 s.
 
 ## How sure it is
 `stet prove --thorough` checks the proofs, which hold for every input. `stet test --thorough --scripts`
